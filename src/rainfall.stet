@@ -1,0 +1,98 @@
+// A city's rainfall table, and the rule that a longer or rarer storm never brings less rain.
+import ./units { Depth, Minutes, Years }
+
+// A table has no zeros, since its depths are interpolated by their logarithms.
+pub type Total = Depth where it > 0
+
+// The totals for one duration, with one for each return period.
+pub data Row { minutes: Minutes, totals: List<Total> }
+
+// Totals by duration and return period, in rising order of both. They haven't been compared yet.
+pub data Grid { years: List<Years>, rows: List<Row> }
+  where years.size > 0 and rows.size > 0,
+    every row in rows { row.totals.size == years.size },
+    every i in 1..years.size { years[i - 1] < years[i] },
+    every i in 1..rows.size { rows[i - 1].minutes < rows[i].minutes }
+
+pub data Cell { minutes: Minutes, years: Years, total: Total }
+
+// Two neighboring cells, of which the longer or rarer storm has less rain.
+pub data Inversion { milder: Cell, harsher: Cell }
+
+pub data Inverted { inversions: List<Inversion> }
+
+// A grid that has passed the check.
+pub type Table { pub readonly grid: Grid }
+  claim never_falls(@grid)
+
+// No storm has less rain than any other that's at most as long and at most as rare.
+pub spec fn never_falls(grid: Grid) -> Bool {
+  every row in 0..grid.rows.size {
+    every column in 0..grid.years.size {
+      every longer in row..grid.rows.size {
+        every rarer in column..grid.years.size {
+          grid.rows[row].totals[column] <= grid.rows[longer].totals[rarer]
+        }
+      }
+    }
+  }
+}
+
+pub fn Table.new(take grid: Grid) -> Table {
+  claim fails == not never_falls(old grid)
+  claim if succeeds { result.grid == old grid }
+
+  inversions = find_inversions(grid)
+  if not inversions.is_empty() { fail Inverted { inversions } }
+  Table { grid }
+}
+
+fn Grid.cell(self, row: Size, column: Size) -> Cell {
+  require row < @rows.size, column < @years.size
+
+  Cell { minutes: @rows[row].minutes, years: @years[column], total: @rows[row].totals[column] }
+}
+
+spec fn is_in(grid: Grid, cell: Cell) -> Bool {
+  any row in 0..grid.rows.size {
+    any column in 0..grid.years.size {
+      grid.rows[row].minutes == cell.minutes
+        and grid.years[column] == cell.years
+        and grid.rows[row].totals[column] == cell.total
+    }
+  }
+}
+
+// Both cells are the table's own, and they really do break the rule.
+spec fn is_at_fault(grid: Grid, pair: Inversion) -> Bool {
+  is_in(grid, pair.milder)
+    and is_in(grid, pair.harsher)
+    and pair.milder.minutes <= pair.harsher.minutes
+    and pair.milder.years <= pair.harsher.years
+    and pair.harsher.total < pair.milder.total
+}
+
+// Only neighbors are compared, so that one mistyped cell is reported once or twice, and not against
+// half of the table.
+fn find_inversions(grid: Grid) -> List<Inversion> {
+  claim result.is_empty() == never_falls(grid)
+  claim every pair in result { is_at_fault(grid, pair) }
+
+  var found = List<Inversion>()
+  for row in 0..grid.rows.size {
+    for column in 0..grid.years.size {
+      harsher = grid.cell(row, column)
+      if column > 0 {
+        milder = grid.cell(row, column - 1)
+        if harsher.total < milder.total { found.push(Inversion { milder, harsher }) }
+      }
+
+      if row > 0 {
+        milder = grid.cell(row - 1, column)
+        if harsher.total < milder.total { found.push(Inversion { milder, harsher }) }
+      }
+    }
+  }
+
+  found
+}

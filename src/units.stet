@@ -1,0 +1,26 @@
+// The quantities that the rest of the program works in. Their ranges are far beyond any real storm,
+// and are there so that the arithmetic is exact and can't overflow.
+
+pub const minutes_in_year = 366 * 24 * 60
+
+// A depth of rain, in hundredths of a millimeter. The wettest year on record had 26 meters.
+pub type Depth = Int where 0 <= it <= 10_000_000
+
+// A length of time, such as a storm's duration or a time step.
+pub type Minutes = Int where 1 <= it <= minutes_in_year
+
+pub type TwoPlaces = Decimal(2)
+
+// A return period, which is the average time between storms of some size. Longer is rarer.
+pub type Years = TwoPlaces where 0 < it <= 1_000_000
+
+// Formats a depth in millimeters, as in 12.50.
+pub fn depth_text(depth: Depth) -> Text { TwoPlaces.units(depth).text() }
+
+// Formats a number without needless zeros, as in 25 or 2.5.
+pub fn short_text(number: TwoPlaces) -> Text { number.text().without_trailing_zeros() }
+
+expect depth_text(1250) == "12.50"
+expect depth_text(7) == "0.07"
+expect short_text(100) == "100"
+expect short_text(2.5) == "2.5"
