@@ -1,0 +1,93 @@
+// Reads a CSV file as a spreadsheet shows it, so that a problem can name its cell, as in "C4".
+import csv
+import ./units { Minutes, TwoPlaces, Years }
+
+// What's wrong with an input file, with a line for each problem.
+pub data Refusal { problems: List<Text> }
+
+pub data Row { number: Size, cells: List<Text> }
+
+// There's at least one row below the header, and no row is wider than the header.
+pub type Sheet { pub readonly header: Row, pub readonly rows: List<Row> }
+
+pub data Cell { row: Size, column: Size, text: Text }
+
+pub fn refusal(take problem: Text) -> Refusal { Refusal { problems: [problem] } }
+
+pub fn Sheet.parse(text: Str) -> Sheet {
+  var rows = filled_rows(text) catch e { fail refusal("{e}") }
+  if rows.size < 2 {
+    fail refusal("expected a row of headings, and at least one row below it")
+  }
+
+  header = rows.remove(0)
+  if rows.first_where(row => row.cells.size > header.cells.size) is some(wide) {
+    fail wide.cell(wide.cells.size - 1).refusal("this column has no heading")
+  }
+
+  Sheet { header, rows }
+}
+
+// Spreadsheets often save empty rows and columns after the data, so those are left out.
+fn filled_rows(text: Str) -> List<Row> {
+  var reader = csv.reader(text, ','), rows = List<Row>()
+  while reader.next() {
+    var cells = reader.row.map(cell => Text(cell.trim()))
+    last = cells.find_last_where(cell => not cell.is_empty()) else continue
+    cells.truncate(last + 1)
+    rows.push(Row { number: reader.row_number, cells })
+  }
+
+  rows
+}
+
+// Converts every row, or fails with the problems of all the rows that have any.
+pub fn Sheet.read_rows<T: Owned>(self, convert: fn(Row) -> T fails Refusal) -> List<T> {
+  var values = List<T>(), problems = List<Text>()
+  for row in @rows {
+    value = convert(row) catch refused {
+      problems.append(refused.problems)
+      continue
+    }
+
+    values.push(value)
+  }
+
+  if not problems.is_empty() { fail Refusal { problems } }
+  values
+}
+
+// A cell beyond the end of the row is empty.
+pub fn Row.cell(self, column: Size) -> Cell {
+  Cell { row: @number, column, text: if column < @cells.size { @cells[column] } else { "" } }
+}
+
+// Rows count from 1, as in a spreadsheet, and columns from 0.
+pub fn address(row: Size, column: Size) -> Text {
+  var letters = "", left = column + 1
+  while left > 0 {
+    letters.insert(0, "{Char(u8(Int('A') + (left - 1) % 26))}")
+    left = (left - 1) / 26
+  }
+
+  "{letters}{row}"
+}
+
+pub fn Cell.address(self) -> Text { address(@row, @column) }
+
+pub fn Cell.refusal(self, problem: Str) -> Refusal { refusal("cell {@address()}: {problem}") }
+
+pub fn Cell.expected(self, what: Str) -> Refusal {
+  found = if @text.is_empty() { "it's empty" } else { "found \"{@text}\"" }
+  @refusal("expected {what}, but {found}")
+}
+
+pub fn Cell.minutes(self) -> Minutes {
+  if @text.to_int() is some(number) and Minutes.of(number) is some(minutes) { return minutes }
+  fail @expected("whole minutes, from 1 to {units.minutes_in_year}")
+}
+
+pub fn Cell.years(self) -> Years {
+  if TwoPlaces.read(@text) is some(number) and Years.of(number) is some(years) { return years }
+  fail @expected("a return period from 0.01 to 1000000 years, with at most two decimals")
+}

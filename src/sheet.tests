@@ -1,0 +1,32 @@
+expect address(4, 2) == "C4"
+expect address(1, 25) == "Z1"
+expect address(1, 26) == "AA1"
+expect address(9, 702) == "AAA9"
+
+test "a spreadsheet's padding is ignored, and rows keep their numbers" {
+  sheet = Sheet.parse("\u{feff}a, b ,,\r\n,,,\r\n\r\n1,,,\r\n")
+  expect sheet.header == Row { number: 1, cells: ["a", "b"] }
+  expect sheet.rows == [Row { number: 4, cells: ["1"] }]
+  expect sheet.rows[0].cell(1).text == ""
+}
+
+test "a decimal comma doesn't pass as two numbers" {
+  expect Sheet.parse("a,b\n1,2,5\n") fails Refusal {
+    problems: ["cell C2: this column has no heading"],
+  }
+}
+
+test "a file needs headings and data" {
+  expect Sheet.parse(each("", "a,b\n", "a,b\n,\n")) fails Refusal {
+    problems: ["expected a row of headings, and at least one row below it"],
+  }
+}
+
+test "every bad row is reported" {
+  expect Sheet.parse("minutes\n0\n5\n2.5\n").read_rows(row => row.cell(0).minutes()) fails Refusal {
+    problems: [
+      `cell A2: expected whole minutes, from 1 to 527040, but found "0"`,
+      `cell A4: expected whole minutes, from 1 to 527040, but found "2.5"`,
+    ],
+  }
+}

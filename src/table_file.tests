@@ -1,0 +1,39 @@
+fn problems(text: Str) -> List<Text> {
+  _ = parse(text) catch refused { return refused.problems }
+  []
+}
+
+test "rows and columns may come in any order" {
+  table = parse("Minutes,10,0.5\n60,30,12.25\n5,9.5,4\n")
+  expect table.grid.years == [0.5, 10]
+  expect table.grid.rows == [
+    rainfall.Row { minutes: 5, totals: [400, 950] },
+    rainfall.Row { minutes: 60, totals: [1225, 3000] },
+  ]
+}
+
+test "cells are named by where they are in the file, and not in the sorted table" {
+  expect problems("minutes,10,2\n\n60,11,12\n5,11.5,4\n") == [
+    "a rarer storm brings less rain: cell B3 (60 min, 10-year: 11.00 mm) is below cell C3 (60 min, 2-year: 12.00 mm)",
+    "a longer storm brings less rain: cell B3 (60 min, 10-year: 11.00 mm) is below cell B4 (5 min, 10-year: 11.50 mm)",
+  ]
+}
+
+test "a depth is never rounded, and can't be zero or negative" {
+  depth = each("1.005", "0", "-1", "100000.01", "12 mm")
+  expect problems("minutes,2\n5,{depth}\n") == [
+    "cell B2: expected a depth from 0.01 to 100000 mm, with at most two decimals, but found \"{depth}\"",
+  ]
+}
+
+expect problems("minutes,2,5\n5,1\n")
+  == ["cell C2: expected a depth from 0.01 to 100000 mm, with at most two decimals, but it's empty"]
+
+expect problems("minutes,2\n5,1\n5,2\n") == ["cell A3: row 2 is for 5 minutes too"]
+expect problems("minutes,2,2.0\n5,1,1\n") == ["cell C1: cell B1 has the same return period"]
+
+expect problems("hours,2\n5,1\n")
+  == [`cell A1: expected "minutes", and return periods to the right of it, but found "hours"`]
+
+expect problems("minutes\n5\n").size == 1
+expect problems("minutes,0\n5,1\n")[0].starts_with("cell B1: expected a return period")
