@@ -1,0 +1,99 @@
+// Interpolates the rainfall table: first to a return period, and then to a duration.
+import ./rainfall { Table, Total }
+import ./units { Depth, Minutes, Years }
+
+const whole_weight = 1_000_000_000
+
+// How far a return period is from one column of the table toward the next.
+type Weight = Int where 0 <= it <= whole_weight
+
+pub data Point { minutes: Minutes, total: Total }
+
+// The total rain for each of the table's durations, at one return period.
+pub type Curve { pub readonly points: List<Point> }
+  claim @points.size > 0
+  claim every i in 0..@points.size {
+    every j in i + 1..@points.size {
+      @points[i].minutes < @points[j].minutes and @points[i].total <= @points[j].total
+    }
+  }
+
+// Returns none for a return period that's beyond the table.
+pub fn Curve.of(table: Table, years: Years) -> Curve? {
+  spec grid = table.grid
+  claim (result is not none) == (grid.years[0] <= years <= grid.years[grid.years.size - 1])
+  claim if result is some(curve) {
+    curve.points.size == grid.rows.size
+      and every at, row in grid.rows { curve.points[at].minutes == row.minutes }
+  }
+
+  // A storm has at least the rain of any commoner one, and at most that of any rarer one. So a
+  // return period that's in the table gets exactly its column.
+  claim if result is some(curve) {
+    every at, row in grid.rows {
+      every column, period in grid.years {
+        (if period <= years { row.totals[column] <= curve.points[at].total })
+          and (if period >= years { row.totals[column] >= curve.points[at].total })
+      }
+    }
+  }
+
+  periods = table.grid.years
+  right = try periods.find_where(period => period >= years)
+  if periods[right] == years { return between_columns(table, right, right, 0) }
+  if right == 0 { return none }
+
+  share = log_share(F64(periods[right - 1]), F64(years), F64(periods[right]))
+  weight = (share * F64(whole_weight)).round().to_int(0, whole_weight)
+    else panic("the return period is between the two columns")
+  between_columns(table, right - 1, right, weight)
+}
+
+fn between_columns(table: Table, left: Size, right: Size, weight: Weight) -> Curve {
+  require left <= right < table.grid.years.size
+
+  points = table.grid.rows.map(row => {
+    Point { minutes: row.minutes, total: blend(row.totals[left], row.totals[right], weight) }
+  })
+
+  Curve { points }
+}
+
+// This works in whole numbers so that rounding can't put two durations out of order.
+fn blend(low: Total, high: Total, weight: Weight) -> Total {
+  (low * (whole_weight - weight) + high * weight + whole_weight / 2) / whole_weight
+}
+
+// How far `value` is from `low` toward `high` on a logarithmic axis, from 0 to 1.
+fn log_share(low: F64, value: F64, high: F64) -> F64 { (value / low).ln() / (high / low).ln() }
+
+pub fn Curve.shortest(self) -> Minutes { @points[0].minutes }
+
+pub fn Curve.longest(self) -> Minutes { @points[@points.size - 1].minutes }
+
+// The rain in the wettest stretch of this length.
+pub fn Curve.depth(self, minutes: Minutes) -> Depth {
+  require minutes <= @longest()
+
+  // A storm has at least the rain of any shorter one, and at most that of any longer one. So a
+  // duration that's in the table gets exactly its total.
+  claim every point in @points {
+    (if point.minutes <= minutes { point.total <= result })
+      and (if point.minutes >= minutes { point.total >= result })
+  }
+
+  at = @points.find_where(point => point.minutes >= minutes) else never
+  longer = @points[at]
+  if longer.minutes == minutes { return longer.total }
+
+  // The table says nothing about shorter bursts, so rain is steady within its first duration.
+  if at == 0 {
+    return (2 * longer.total * minutes + longer.minutes) / (2 * longer.minutes)
+  }
+
+  shorter = @points[at - 1]
+  share = log_share(F64(shorter.minutes), F64(minutes), F64(longer.minutes))
+  estimate = F64(shorter.total) * (F64(longer.total) / F64(shorter.total)).pow(share)
+  estimate.round().to_int(shorter.total, longer.total)
+    else panic("the duration is between the two rows")
+}
