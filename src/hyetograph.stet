@@ -1,0 +1,86 @@
+// Builds a hyetograph, which is a storm's rain for each time step, by the alternating block method.
+import ./curve { Curve }
+import ./units { Depth, Minutes, TwoPlaces }
+
+// How far through a storm its peak comes.
+pub type Percent = TwoPlaces where 0 <= it <= 100
+
+const hundred_percent = 10_000  // in a Percent's units
+
+pub fn design(curve: Curve, minutes: Minutes, step: Minutes, peak: Percent) -> List<Depth> {
+  require minutes <= curve.longest(), minutes % step == 0
+  claim result.size * step == minutes
+  claim result.sum() == curve.depth(minutes)
+  claim peaks_at(result, peak_step(minutes / step, peak))
+
+  count = minutes / step
+  arrange(blocks(curve, count, step), peak_step(count, peak))
+}
+
+// Rain never eases on the way up to the peak, and never picks up after it.
+pub spec fn peaks_at(depths: [Depth], peak: Int) -> Bool {
+  (every i in 0..peak { depths[i] <= depths[i + 1] })
+    and (every i in peak + 1..depths.size { depths[i - 1] >= depths[i] })
+}
+
+// The step in which the peak falls. If it's on the line between two, that's the earlier one.
+pub fn peak_step(count: Minutes, peak: Percent) -> Size {
+  claim result < count
+  claim result * hundred_percent <= count * peak.units <= (result + 1) * hundred_percent
+
+  if peak == 0 { 0 } else { (count * peak.units).ceil_div(hundred_percent) - 1 }
+}
+
+// What each further step adds to the storm. The running totals are rounded and the blocks aren't,
+// so no rain is lost to rounding.
+fn blocks(curve: Curve, count: Minutes, step: Minutes) -> List<Depth> {
+  require count * step <= curve.longest()
+  claim result.size == count
+  claim result.sum() == curve.depth(count * step)
+
+  var depths = List<Depth>(), fallen: Depth = 0
+  for done in 0..count {
+    invariant depths.size == done and depths.sum() == fallen
+    invariant done == 0 or fallen == curve.depth(done * step)
+
+    reached = curve.depth((done + 1) * step)
+    depths.push(Depth.of(reached - fallen) else panic("a longer storm has no less rain"))
+    fallen = reached
+  }
+
+  depths
+}
+
+// Puts the heaviest block at the peak, and each of the rest next to those that are already placed.
+// The two sides fill in proportion to their room, so that the storm keeps its shape when the peak
+// is off center.
+fn arrange(blocks: [Depth], peak: Size) -> List<Depth> {
+  require peak < blocks.size <= units.minutes_in_year
+  claim result.size == blocks.size
+  claim result.sum() == blocks.sum()
+  claim peaks_at(result, peak)
+
+  ranked = blocks.sorted().reversed()
+  room_after = blocks.size - 1 - peak
+  var depths = List.filled(blocks.size, Depth(0)), first = peak, last = peak
+  depths[peak] = ranked[0]
+  for rank in 1..ranked.size {
+    invariant 0 <= first <= peak <= last < depths.size and last - first + 1 == rank
+    invariant every at, depth in depths {
+      if first <= at <= last { depth >= ranked[rank - 1] } else { depth == 0 }
+    }
+
+    invariant depths.sum() == ranked[..rank].sum() and peaks_at(depths, peak)
+
+    // Each side's share is taken at the middle of its next step.
+    if (2 * (last - peak) + 1) * peak <= (2 * (peak - first) + 1) * room_after {
+      last += 1
+      depths[last] = ranked[rank]
+    } else {
+      first -= 1
+      depths[first] = ranked[rank]
+    }
+  }
+
+  depths
+}
