@@ -9,6 +9,9 @@ pub type Depth = Int where 0 <= it <= 10_000_000
 // A length of time, such as a storm's duration or a time step.
 pub type Minutes = Int where 1 <= it <= minutes_in_year
 
+// The seconds that a storm takes to reach an area.
+pub type Delay = Int where 0 <= it <= 60 * minutes_in_year
+
 pub type TwoPlaces = Decimal(2)
 
 // A return period, which is the average time between storms of some size. Longer is rarer.
