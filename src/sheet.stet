@@ -41,6 +41,21 @@ fn filled_rows(text: Str) -> List<Row> {
   rows
 }
 
+// The column with this heading, in upper or lower case.
+pub fn Sheet.column(self, heading: Str) -> Size {
+  @find_column(heading) else fail refusal("no column has the heading \"{heading}\"")
+}
+
+pub fn Sheet.find_column(self, heading: Str) -> Size? {
+  first = try @header.cells.find_where(text => text.equals_no_case_ascii(heading))
+  last = try @header.cells.find_last_where(text => text.equals_no_case_ascii(heading))
+  if last != first {
+    fail @header.cell(last).refusal("cell {@header.cell(first).address()} has the same heading")
+  }
+
+  first
+}
+
 // Converts every row, or fails with the problems of all the rows that have any.
 pub fn Sheet.read_rows<T: Owned>(self, convert: fn(Row) -> T fails Refusal) -> List<T> {
   var values = List<T>(), problems = List<Text>()

@@ -1,0 +1,24 @@
+fn problems(text: Str) -> List<Text> {
+  _ = parse(text) catch refused { return refused.problems }
+  []
+}
+
+test "columns are found by name, and others are ignored" {
+  expect parse("North_m,hectares,name,east_m\n-20.125,n/a,Old Town,1e3\n")
+    == [Area { name: "Old Town", position: Position { east: 1000, north: -20.125 } }]
+}
+
+test "two areas can't share a file" {
+  expect problems("name,east_m,north_m\nMölle,0,0\nMÖLLE,1,1\n")
+    == ["cell A3: cell A2 has the same name"]
+}
+
+test "a position has to be a number" {
+  east = each("nan", "inf", "1e9", "3 km")
+  expect problems("name,east_m,north_m\na,{east},0\n")
+    == ["cell B2: expected meters, from -100000000 to 100000000, but found \"{east}\""]
+}
+
+expect problems("name,east_m,north_m\n../a,0,0\n")[0].starts_with("cell A2: expected a name")
+expect problems("name,east_m\na,0\n") == [`no column has the heading "north_m"`]
+expect problems("name,east_m,north_m,Name\na,0,0,b\n") == ["cell D1: cell A1 has the same heading"]
