@@ -1,0 +1,80 @@
+// Puts a storm together: its depth from the table, its shape, and its series for each area.
+import ./curve { Curve }
+import ./hyetograph { Percent }
+import ./mass_curve { MassCurve, StepCount }
+import ./names { Name }
+import ./rainfall { Table }
+import ./travel { Motion, Position }
+import ./units { Delay, Depth, Minutes, Years }
+
+// A storm as the engineer asks for it. It's built in steps of `step`, and written in steps of
+// `output_step`. With no motion, it falls everywhere at once.
+pub data Storm {
+  name: Name,
+  minutes: Minutes,
+  years: Years,
+  step: Minutes,
+  peak: Percent,
+  output_step: Minutes,
+  motion: Motion?,
+}
+
+pub type Obstacle = years_beyond_table | minutes_beyond_table | uneven_step | too_slow
+
+// `delays` has one for each area. Every area's series has `step_count` steps.
+pub type Plan {
+  pub readonly storm: Storm,
+  pub readonly rain: MassCurve,
+  pub readonly delays: List<Delay>,
+  pub readonly step_count: StepCount,
+}
+  claim every delay in @delays {
+    delay + @rain.seconds() <= @step_count * @storm.output_step * 60
+  }
+
+pub fn Plan.new(take storm: Storm, table: Table, positions: [Position]) -> Plan {
+  require not positions.is_empty()
+  claim if succeeds {
+    identical(result.storm, old storm) and result.delays.size == positions.size
+  }
+
+  claim if succeeds { result.rain.seconds() == old storm.minutes * 60 }
+  claim if succeeds {
+    Curve.of(table, old storm.years) is some(curve)
+      and curve.shortest() <= old storm.minutes <= curve.longest()
+      and result.depth() == curve.depth(old storm.minutes)
+  }
+
+  curve = Curve.of(table, storm.years) else fail Obstacle.years_beyond_table
+  if not curve.shortest() <= storm.minutes <= curve.longest() { fail Obstacle.minutes_beyond_table }
+  if storm.minutes % storm.step != 0 { fail Obstacle.uneven_step }
+  rain = MassCurve(hyetograph.design(curve, storm.minutes, storm.step, storm.peak), storm.step)
+
+  delays = match storm.motion {
+    some(motion) => travel.delays(positions, motion) catch travel.TooSlow(_) {
+      fail Obstacle.too_slow
+    }
+    none => List.filled(positions.size, Delay(0))
+  }
+
+  step_count = rain.steps_needed(delays.max() else never, storm.output_step)
+  Plan { storm, rain, delays, step_count }
+}
+
+pub fn Plan.depth(self) -> Depth { @rain.depth() }
+
+// The rain in each output step at one area, which is given by its place in the list of positions.
+pub fn Plan.series(self, area: Size) -> List<Depth> {
+  require area < @delays.size
+  claim never panics
+  claim result.sum() == @depth()
+  claim result.size == @step_count
+  claim every at, depth in result {
+    length = @storm.output_step * 60
+    has_not_arrived = (at + 1) * length <= @delays[area]
+    has_passed = at * length >= @delays[area] + @rain.seconds()
+    if has_not_arrived or has_passed { depth == 0 }
+  }
+
+  @rain.series(@delays[area], @storm.output_step, @step_count)
+}
