@@ -1,0 +1,58 @@
+import ./table_file
+
+const header = "name,minutes,years,peak_percent,step_min,output_step_min,from_degrees,speed_kmh"
+
+fn parse_storms(text: Str) -> List<Plan> {
+  table = table_file.parse("minutes,2,10\n10,10,16\n40,17,27\n")
+  parse(text, table, areas.parse("name,east_m,north_m\nwest,0,0\neast,9000,0\n"))
+}
+
+fn problems(rows: Str) -> List<Text> {
+  _ = parse_storms("{header}\n{rows}") catch refused { return refused.problems }
+  []
+}
+
+test "every column is read" {
+  expect parse_storms("{header}\nsquall,30,2.5,37.5,10,4,270,36\n")[0].storm == Storm {
+    name: "squall",
+    minutes: 30,
+    years: 2.5,
+    peak: 37.5,
+    step: 10,
+    output_step: 4,
+    motion: Motion { from: 270, speed: 36 },
+  }
+}
+
+test "with blanks, a storm keeps its step and doesn't move" {
+  storm = parse_storms("{header}\nstill,30,2,50,10,,,\n")[0].storm
+  expect storm.output_step == 10 and storm.motion is none
+}
+
+test "a misspelled heading is refused" {
+  expect parse_storms(
+    "{header.replace("output_step", "out_step")}\na,30,2,50,10,1,,\n"
+  ) fails Refusal { problems: [`no column has the heading "output_step_min"`] }
+}
+
+test "each storm that can't be built is named by its cell" {
+  expect problems("a,30,25,50,10\nb,60,2,50,10\nc,30,2,50,7\nd,30,2,50,10,,90,0.001\nA,30,2,50,10")
+    == [
+      `cell C2: expected a return period within the table's 2 to 10 years, but found "25"`,
+      `cell B3: expected a duration within the table's 10 to 40 minutes, but found "60"`,
+      `cell E4: expected a step that divides the storm's 30 minutes evenly, but found "7"`,
+      `cell H5: expected a speed that crosses the areas within a year, but found "0.001"`,
+      "cell A6: cell A2 has the same name",
+    ]
+}
+
+test "a direction and a speed come together" {
+  expect problems("a,30,2,50,10,,90,")[0].starts_with("cell H2: expected a speed above 0")
+  expect problems("a,30,2,50,10,,,20")[0].starts_with("cell G2: expected degrees from 0 to 360")
+}
+
+expect problems("a,30,2,100.01,10")[0].starts_with("cell D2: expected a percentage")
+expect problems("a,30,2,50,0")[0].starts_with("cell E2: expected whole minutes")
+expect problems("a,30,2,50,10,0")[0].starts_with("cell F2: expected whole minutes")
+expect problems("a,30,2,50,10,,361,20")[0].starts_with("cell G2: expected degrees")
+expect problems("a,30,2,50,10,,90,0")[0].starts_with("cell H2: expected a speed above 0")
