@@ -1,19 +1,37 @@
 // The command line and the files. No other module reaches the outside world.
 import cli
+import file_trees { TreeWriter }
 import io
+import system
+import ./areas { Area }
+import ./plan { Plan }
+import ./report { RunList }
 import ./sheet { Refusal }
+import ./storms
 import ./table_file
+import ./units
 
-// Builds design storms from a rainfall table.
+// Builds design storms from a rainfall table, and writes a rain series for each drainage area.
 data Options {
-  rainfall: cli.File,  // total rainfall in mm, by duration and return period (CSV)
+  // CSV of total mm: "minutes" down the side, and return periods across the top
+  rainfall: cli.File,
+  areas: cli.File,  // CSV with name, east_m, north_m
+  // CSV with name, minutes, years, peak_percent, step_min, output_step_min, from_degrees, speed_kmh
+  storms: cli.File,
+  out: cli.File,  // where to write, which has to be new or empty
 }
 
-Options is cli.Cli { rainfall as "--rainfall FILE" }
+Options is cli.Cli {
+  rainfall as "--rainfall FILE",
+  areas as "--areas FILE",
+  storms as "--storms FILE",
+  out as "--out FOLDER"
+}
 
 table Outcome | exit_code: u8 {
   refused     | 1
   unreadable  | 2
+  unwritable  | 3
 }
 
 data Failure { outcome: Outcome, messages: List<Text> }
@@ -29,7 +47,63 @@ fn load<T: Owned>(file: cli.File, parse: fn(Str) -> T fails Refusal) -> T {
   }
 }
 
-fn run(options: Options) { _ = load(options.rainfall, table_file.parse) }
+// The folder appears whole or not at all, so a model can't be run on a mix of old and new rain.
+fn save(folder: cli.File, plans: [Plan], places: [Area]) {
+  options = system.TreeOptions {
+    max_total_bytes: Size.largest(),
+    max_entries: Size.largest(),
+    mode: 0o666,
+    allow_empty_target: true,
+  }
+
+  file_trees.save_tree_with(
+    folder.path(),
+    options,
+    (edit tree) => add_files(edit tree, plans, places),
+  ) catch e {
+    message = if e.code == "exists" {
+      "{folder.text()} already exists and isn't an empty folder. Remove it, or choose another --out"
+    } else {
+      "can't write {folder.text()}: {e.operator_message()}"
+    }
+
+    fail Failure { outcome: :unwritable, messages: [message] }
+  }
+}
+
+fn add_files(edit tree: TreeWriter, plans: [Plan], places: [Area]) {
+  var runs = RunList()
+  for plan in plans {
+    for at, area in places {
+      depths = plan.series(at)
+      add_file(
+        edit tree,
+        report.series_path(plan, area),
+        report.series_csv(depths, plan.storm.output_step),
+      )
+      runs.add(plan, area, plan.delays[at], depths)
+    }
+  }
+
+  add_file(edit tree, report.run_list_path, runs.take_text())
+}
+
+fn add_file(edit tree: TreeWriter, path: Str, text: Str) { tree.add_file(path, add => add(text)) }
+
+fn run(options: Options) {
+  table = load(options.rainfall, table_file.parse)
+  places = load(options.areas, areas.parse)
+  plans = load(options.storms, text => storms.parse(text, table, places))
+  save(options.out, plans, places)
+
+  for plan in plans {
+    Console.print(
+      "{plan.storm.name}: {units.depth_text(plan.depth())} mm in {plan.storm.minutes} min"
+    )
+  }
+
+  Console.print("Wrote {plans.size * places.size} series to {options.out.text()}")
+}
 
 fn main() -> u8 {
   options = cli.read<Options>("designstorm", reject_repeats: true) catch e { return cli.report(e) }

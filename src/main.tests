@@ -1,15 +1,45 @@
 // These tests run the real main on a simulated machine.
-import server/scenarios { CommandResult, run_command, write_file }
+import server/scenarios { CommandResult, read_file, run_command, write_file }
 
 const rainfall_csv = "minutes,2,10\n10,10,16\n20,14,22\n30,16,25\n40,17,27\n"
-const command = "--rainfall rainfall.csv"
+const areas_csv = "name,east_m,north_m\nWest,0,0\nEast End,9000,0\n"
+
+const storms_header =
+  "name,minutes,years,peak_percent,step_min,output_step_min,from_degrees,speed_kmh"
+
+const storms_csv = "{storms_header}\nsquall,40,10,50,10,,270,36\n"
+const command = "--rainfall rainfall.csv --areas areas.csv --storms storms.csv --out rain"
 
 fn with_inputs(scene: fn()) {
-  scenarios.run(main, autostart: false, files: [("rainfall.csv", rainfall_csv)], scene)
+  scenarios.run(
+    main,
+    autostart: false,
+    files: [("rainfall.csv", rainfall_csv), ("areas.csv", areas_csv), ("storms.csv", storms_csv)],
+    scene,
+  )
 }
 
-test "a sound table is accepted" with scenarios {
-  with_inputs(() => { expect run_command(command) == CommandResult {} })
+test "a storm crosses two areas" with scenarios {
+  with_inputs(() => {
+    expect run_command(command)
+      == CommandResult { stdout: "squall: 27.00 mm in 40 min\nWrote 2 series to rain\n" }
+    expect read_file("rain/runs.csv") == """
+      storm,area,minutes,years,depth_mm,delay_s,step_min,steps,peak_start_min,peak_mm_h,series
+      squall,West,40,10,27.00,0,10,6,10,96.00,series/squall/West.csv
+      squall,East End,40,10,27.00,900,10,6,30,66.00,series/squall/East End.csv
+
+      """
+    expect read_file("rain/series/squall/East End.csv") == """
+      start_min,end_min,depth_mm,intensity_mm_h
+      0,10,0.00,0.00
+      10,20,1.50,9.00
+      20,30,9.50,57.00
+      30,40,11.00,66.00
+      40,50,4.00,24.00
+      50,60,1.00,6.00
+
+      """
+  })
 }
 
 test "a table with less rain in a longer storm is refused, with the cells named" with scenarios {
@@ -19,6 +49,20 @@ test "a table with less rain in a longer storm is refused, with the cells named"
       exit_code: 1,
       stderr: "designstorm: rainfall.csv: a longer storm brings less rain: cell C5 (40 min, 10-year: 24.00 mm) is below cell C4 (30 min, 10-year: 25.00 mm)\n",
     }
+
+    expect read_file("rain/runs.csv") is none
+  })
+}
+
+test "one bad storm stops them all" with scenarios {
+  with_inputs(() => {
+    write_file("storms.csv", "{storms_csv}flood,40,100,50,10\n")
+    expect run_command(command) == CommandResult {
+      exit_code: 1,
+      stderr: "designstorm: storms.csv: cell C3: expected a return period within the table's 2 to 10 years, but found \"100\"\n",
+    }
+
+    expect read_file("rain/series/squall/West.csv") is none
   })
 }
 
@@ -29,5 +73,36 @@ test "a missing input exits with 2" with scenarios {
       exit_code: 2,
       stderr: "designstorm: rainfall.csv: no such file or folder\n",
     }
+  })
+}
+
+test "an earlier run's files are never overwritten" with scenarios {
+  with_inputs(() => {
+    expect run_command(command).exit_code == 0
+    write_file("rain/runs.csv", "my notes")
+    expect run_command(command) == CommandResult {
+      exit_code: 3,
+      stderr: "designstorm: rain already exists and isn't an empty folder. Remove it, or choose another --out\n",
+    }
+
+    expect read_file("rain/runs.csv") == "my notes"
+  })
+}
+
+test "an input can't be the output" with scenarios {
+  with_inputs(() => {
+    expect run_command(command.replace("--out rain", "--out areas.csv")).exit_code == 3
+    expect read_file("areas.csv") == areas_csv
+  })
+}
+
+test "whatever fails, there's a whole set of files or none" with scenarios {
+  with_inputs(() => scenarios.check_all_or_nothing(command))
+}
+
+test "two runs into one folder don't mix their files" with scenarios {
+  with_inputs(() => {
+    write_file("other.csv", storms_csv.replace("40,10", "30,2"))
+    scenarios.check_concurrent(command, command.replace("storms.csv", "other.csv"), busy: ["busy"])
   })
 }

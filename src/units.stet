@@ -17,6 +17,11 @@ pub type TwoPlaces = Decimal(2)
 // A return period, which is the average time between storms of some size. Longer is rarer.
 pub type Years = TwoPlaces where 0 < it <= 1_000_000
 
+// The rate of rain in millimeters an hour, to the nearest hundredth.
+pub fn intensity(depth: Depth, minutes: Minutes) -> TwoPlaces {
+  TwoPlaces.units(depth * 60).div(minutes, :half_up)
+}
+
 // Formats a depth in millimeters, as in 12.50.
 pub fn depth_text(depth: Depth) -> Text { TwoPlaces.units(depth).text() }
 
