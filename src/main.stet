@@ -4,6 +4,7 @@ import file_trees { TreeWriter }
 import io
 import system
 import ./areas { Area }
+import ./charts
 import ./plan { Plan }
 import ./report { RunList }
 import ./sheet { Refusal }
@@ -81,6 +82,8 @@ fn add_files(edit tree: TreeWriter, plans: [Plan], places: [Area]) {
         report.series_path(plan, area),
         report.series_csv(depths, plan.storm.output_step),
       )
+      chart = charts.series_chart(plan, area, plan.delays[at], depths)
+      add_file(edit tree, report.chart_path(plan, area), chart)
       runs.add(plan, area, plan.delays[at], depths)
     }
   }

@@ -24,9 +24,9 @@ test "a storm crosses two areas" with scenarios {
     expect run_command(command)
       == CommandResult { stdout: "squall: 27.00 mm in 40 min\nWrote 2 series to rain\n" }
     expect read_file("rain/runs.csv") == """
-      storm,area,minutes,years,depth_mm,delay_s,step_min,steps,peak_start_min,peak_mm_h,series
-      squall,West,40,10,27.00,0,10,6,10,96.00,series/squall/West.csv
-      squall,East End,40,10,27.00,900,10,6,30,66.00,series/squall/East End.csv
+      storm,area,minutes,years,depth_mm,delay_s,step_min,steps,peak_start_min,peak_mm_h,series,chart
+      squall,West,40,10,27.00,0,10,6,10,96.00,series/squall/West.csv,charts/squall/West.svg
+      squall,East End,40,10,27.00,900,10,6,30,66.00,series/squall/East End.csv,charts/squall/East End.svg
 
       """
     expect read_file("rain/series/squall/East End.csv") == """
@@ -39,6 +39,21 @@ test "a storm crosses two areas" with scenarios {
       50,60,1.00,6.00
 
       """
+  })
+}
+
+test "each series has a chart" with scenarios {
+  with_inputs(() => {
+    expect run_command(command).exit_code == 0
+    chart = read_file("rain/charts/squall/East End.svg") else panic("the chart is missing")
+    expect chart.contains("<title>squall at East End</title>")
+    expect chart.contains(
+      "10-year storm, 27.00 mm in 40 min, 10 min steps, peak 66.00 mm/h, delayed by 0:15:00"
+    )
+
+    // The axes run to 100 mm/h and 50 mm, over the 270 pixels above y = 366.
+    expect chart.contains(">100</text>") and chart.contains("M400.5 366V187.8H509.5V366Z")
+    expect chart.contains(">50</text>") and chart.contains(" 730,220.2\"")
   })
 }
 

@@ -8,6 +8,8 @@ pub const run_list_path = "runs.csv"
 
 pub fn series_path(plan: Plan, area: Area) -> Text { "series/{plan.storm.name}/{area.name}.csv" }
 
+pub fn chart_path(plan: Plan, area: Area) -> Text { "charts/{plan.storm.name}/{area.name}.svg" }
+
 pub fn series_csv(depths: [Depth], step: Minutes) -> Text {
   var text = "start_min,end_min,depth_mm,intensity_mm_h\n"
   for at, depth in depths {
@@ -27,7 +29,7 @@ pub fn RunList.new() -> RunList {
   var rows = csv.Writer.for_programs(',', line_ending: :lf)
   rows.write_row([
     "storm", "area", "minutes", "years", "depth_mm", "delay_s", "step_min", "steps",
-    "peak_start_min", "peak_mm_h", "series",
+    "peak_start_min", "peak_mm_h", "series", "chart",
   ])
   RunList { rows }
 }
@@ -47,6 +49,7 @@ pub fn RunList.add(edit self, plan: Plan, area: Area, delay: units.Delay, depths
     "{peak * step}",
     "{units.intensity(depths[peak], step)}",
     series_path(plan, area),
+    chart_path(plan, area),
   ])
 }
 

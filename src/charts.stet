@@ -1,0 +1,65 @@
+// Draws the storms, as SVG.
+import markup
+import ./areas { Area }
+import ./drawing { Frame, label, line }
+import ./plan { Plan }
+import ./units { Delay, Depth, Minutes, TwoPlaces }
+
+const rain_color = "#2f74b5"
+const total_color = "#c2570c"
+
+// One area's rain as bars, with its running total as a line.
+pub fn series_chart(plan: Plan, area: Area, delay: Delay, depths: [Depth]) -> Text {
+  step = plan.storm.output_step
+  frame = Frame { left: 70, top: 96, width: 660, height: 270 }
+  heaviest = depths.max() else panic("a series has at least one step")
+
+  // Both axes have the same marks, so that they can share their grid lines.
+  marks = 5
+  rate_spacing = drawing.round_number_from((heaviest * 60).ceil_div(step * marks))
+  total_spacing = drawing.round_number_from(plan.depth().ceil_div(marks))
+
+  var parts = drawing.time_axis(frame, depths.size * step)
+  parts.push(label(24, frame.top - 16, :start, "intensity (mm/h)", rain_color))
+  parts.push(label(drawing.width - 24, frame.top - 16, :end, "total so far (mm)", total_color))
+  for mark in 0..=marks {
+    y = frame.y(F64(mark) / F64(marks))
+    parts.push(line([(frame.left, y), (frame.right(), y)]))
+    parts.push(label(frame.left - 8, y + 4, :end, hundredths(mark * rate_spacing), rain_color))
+    parts.push(
+      label(frame.right() + 8, y + 4, :start, hundredths(mark * total_spacing), total_color)
+    )
+  }
+
+  parts.push(drawing.bars(frame, depths, F64(marks * rate_spacing * step) / 60, rain_color))
+  parts.push(running_total(frame, depths, F64(marks * total_spacing)))
+
+  peak = "peak {units.intensity(heaviest, step)} mm/h"
+  subtitle = "{summary(plan)}, {peak}, delayed by {delay_text(delay)}"
+  drawing.document(420, "{plan.storm.name} at {area.name}", subtitle, parts)
+}
+
+fn running_total(frame: Frame, depths: [Depth], full: F64) -> Html {
+  var points: List<(F64, F64)> = [(frame.left, frame.bottom())], done = 0, fallen = 0
+  for group in depths.chunks(drawing.steps_per_bar(depths)) {
+    done += group.size
+    fallen += group.sum()
+    points.push((frame.x(F64(done) / F64(depths.size)), frame.y(F64(fallen) / full)))
+  }
+
+  line(points, total_color, 2)
+}
+
+fn summary(plan: Plan) -> Text {
+  depth = "{units.depth_text(plan.depth())} mm in {plan.storm.minutes} min"
+  "{units.short_text(plan.storm.years)}-year storm, {depth}, {plan.storm.output_step} min steps"
+}
+
+fn hundredths(count: Int) -> Text { units.short_text(TwoPlaces.units(count)) }
+
+fn delay_text(delay: Delay) -> Text {
+  "{delay / 3600}:{(delay / 60 % 60).zero_pad(2)}:{(delay % 60).zero_pad(2)}"
+}
+
+expect delay_text(0) == "0:00:00"
+expect delay_text(36_065) == "10:01:05"

@@ -1,0 +1,124 @@
+// The parts that the charts are made of, as SVG.
+import markup
+import ./units { Depth, Minutes }
+
+pub const width = 800.0
+
+// More bars than this would be thinner than a pixel.
+const max_bars = 600
+
+pub data Frame { left: F64, top: F64, width: F64, height: F64 }
+
+pub fn Frame.right(self) -> F64 { @left + @width }
+
+pub fn Frame.bottom(self) -> F64 { @top + @height }
+
+// These take a share of the frame from 0 to 1, measured from its bottom left corner.
+pub fn Frame.x(self, share: F64) -> F64 { @left + share * @width }
+
+pub fn Frame.y(self, share: F64) -> F64 { @bottom() - share * @height }
+
+pub type Anchor = start | middle | end
+
+pub fn pixels(value: F64) -> Text { value.to_fixed(2).without_trailing_zeros() }
+
+pub fn document(height: F64, title: Str, subtitle: Str, parts: [Html]) -> Text {
+  size = "0 0 {pixels(width)} {pixels(height)}"
+  svg: Html = """
+    <svg xmlns="http://www.w3.org/2000/svg" width="{pixels(width)}" height="{pixels(height)}" viewBox="{size}" font-family="sans-serif" font-size="12">
+    <title>{title}</title>
+    <rect width="{pixels(width)}" height="{pixels(height)}" fill="#ffffff"/>
+    <text x="24" y="32" font-size="18" font-weight="bold" fill="#1b2733">{title}</text>
+    <text x="24" y="54" font-size="13" fill="#52606d">{subtitle}</text>
+    {parts}</svg>
+
+    """
+  svg.xml()
+}
+
+pub fn label(x: F64, y: F64, anchor: Anchor, text: Str, color: Str = "#52606d") -> Html {
+  "<text x=\"{pixels(x)}\" y=\"{pixels(y)}\" text-anchor=\"{anchor.name}\" fill=\"{color}\">{text}</text>\n"
+}
+
+pub fn line(points: [(F64, F64)], color: Str = "#dde3e9", thickness: Int = 1) -> Html {
+  path = points.map(((x, y)) => "{pixels(x)},{pixels(y)}").join(" ")
+  "<polyline points=\"{path}\" fill=\"none\" stroke=\"{color}\" stroke-width=\"{thickness}\"/>\n"
+}
+
+pub fn steps_per_bar(depths: [Depth]) -> Int { max(depths.size.ceil_div(max_bars), 1) }
+
+// A bar for each step, where `full` is the depth that fills the frame. If several steps have to
+// share a bar, it shows the heaviest, so that a short peak can't vanish.
+pub fn bars(frame: Frame, depths: [Depth], full: F64, color: Str) -> Html {
+  step_width = frame.width / F64(depths.size)
+  gap = if step_width >= 5 { 0.5 } else { 0.0 }
+  var path = "", done = 0
+  for group in depths.chunks(steps_per_bar(depths)) {
+    left = frame.left + F64(done) * step_width + gap
+    done += group.size
+    right = frame.left + F64(done) * step_width - gap
+    heaviest = group.max() else never
+    if heaviest == 0 { continue }
+
+    top = frame.y(F64(heaviest) / full)
+    bottom = pixels(frame.bottom())
+    path.add("M{pixels(left)} {bottom}V{pixels(top)}H{pixels(right)}V{bottom}Z")
+  }
+
+  "<path d=\"{path}\" fill=\"{color}\"/>\n"
+}
+
+table TimeUnit | length: Minutes {
+  minutes      | 1
+  hours        | 60
+  days         | 1440
+}
+
+// The unit of a time axis, and how many of it there are from one mark to the next.
+fn time_marks(minutes: Int) -> (TimeUnit, Int) {
+  if [1, 2, 5, 10, 15, 30].first_where(n => minutes <= 12 * n) is some(n) { return (:minutes, n) }
+  if [1, 2, 3, 6, 12].first_where(n => minutes <= 12 * 60 * n) is some(n) { return (:hours, n) }
+  (:days, round_number_from(minutes.ceil_div(12 * 1440)))
+}
+
+pub fn time_axis(frame: Frame, minutes: Int) -> List<Html> {
+  (unit, spacing) = time_marks(minutes)
+  var parts = List<Html>()
+  for mark in 0..=minutes / unit.length by spacing {
+    x = frame.x(F64(mark * unit.length) / F64(minutes))
+    parts.push(line([(x, frame.top), (x, frame.bottom() + 4)]))
+    parts.push(label(x, frame.bottom() + 18, :middle, "{mark}"))
+  }
+
+  caption = "{unit.name} since the storm reached the first area"
+  parts.push(label(frame.x(0.5), frame.bottom() + 38, :middle, caption))
+  parts
+}
+
+// The first of 1, 2, 5, 10, 20, 50… that's at least `least`.
+pub fn round_number_from(least: Int) -> Int {
+  var power = 1
+  while 5 * power < least { power *= 10 }
+  if power >= least { power } else if 2 * power >= least { 2 * power } else { 5 * power }
+}
+
+expect [1, 2, 3, 5, 6, 11, 499, 501].map(n => round_number_from(n))
+  == [1, 2, 5, 5, 10, 20, 500, 1000]
+
+expect time_marks(60) == (:minutes, 5)
+expect time_marks(1500) == (:hours, 3)
+expect time_marks(30 * 1440) == (:days, 5)
+
+test "bars stand on the frame's floor, and dry steps have none" {
+  frame = Frame { left: 10, top: 0, width: 30, height: 100 }
+  expect bars(frame, [0, 50, 200], 200, "red").text()
+    == "<path d=\"M20.5 100V75H29.5V100ZM30.5 100V0H39.5V100Z\" fill=\"red\"/>\n"
+}
+
+test "one wet step in a long series is drawn at its full height" {
+  var depths = List.filled(60_000, Depth(0))
+  depths[30_050] = 200
+  expect bars(Frame { left: 0, top: 0, width: 600, height: 100 }, depths, 200, "red")
+    .text()
+    .contains("\"M300 100V0H301V100Z\"")
+}
