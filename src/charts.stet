@@ -3,10 +3,13 @@ import markup
 import ./areas { Area }
 import ./drawing { Frame, label, line }
 import ./plan { Plan }
+import ./travel { Motion }
 import ./units { Delay, Depth, Minutes, TwoPlaces }
 
 const rain_color = "#2f74b5"
 const total_color = "#c2570c"
+const max_overview_rows = 20
+const row_height = 56.0
 
 // One area's rain as bars, with its running total as a line.
 pub fn series_chart(plan: Plan, area: Area, delay: Delay, depths: [Depth]) -> Text {
@@ -39,6 +42,51 @@ pub fn series_chart(plan: Plan, area: Area, delay: Delay, depths: [Depth]) -> Te
   drawing.document(420, "{plan.storm.name} at {area.name}", subtitle, parts)
 }
 
+// The storm as it crosses the areas: a row for each, in order of arrival and all at one scale.
+pub fn overview_chart(plan: Plan, areas: [Area]) -> Text {
+  require areas.size == plan.delays.size
+
+  shown = spread_by_arrival(plan.delays, max_overview_rows)
+  rows = shown.map(area => plan.series(area))
+  heaviest = rows.filter_map(depths => depths.max()).max() else panic("a storm has a series")
+  step = plan.storm.output_step
+  frame = Frame { left: 170, top: 96, width: 600, height: row_height * F64(shown.size) }
+
+  var parts = drawing.time_axis(frame, plan.step_count * step)
+  var note = "The tallest bar is {units.intensity(heaviest, step)} mm/h."
+  if shown.size < areas.size {
+    note.add(" Showing {shown.size} of {areas.size} areas, from first to last.")
+  }
+
+  parts.push(label(24, frame.top - 20, :start, note))
+
+  for at, area in shown {
+    row = Frame { ..frame, top: frame.top + row_height * F64(at) + 6, height: row_height - 6 }
+    parts.push(line([(row.left, row.bottom()), (row.right(), row.bottom())], "#9aa5b1"))
+    parts.push(drawing.bars(row, rows[at], F64(heaviest), rain_color))
+    name = drawing.shortened(areas[area].name, 20)
+    parts.push(label(row.left - 10, row.bottom() - 20, :end, name, "#1b2733"))
+    parts.push(label(row.left - 10, row.bottom() - 5, :end, "+{delay_text(plan.delays[area])}"))
+  }
+
+  title = "{plan.storm.name} in every area"
+  drawing.document(
+    frame.bottom() + 54,
+    title,
+    "{summary(plan)}, {motion_text(plan.storm.motion)}",
+    parts,
+  )
+}
+
+// Areas in order of arrival. If there are more than `limit`, they're picked at even intervals.
+fn spread_by_arrival(delays: [Delay], limit: Size) -> List<Size> {
+  require limit >= 2
+
+  order = List.filled_by(delays.size, area => Size(area)).sorted_by(area => delays[area])
+  if order.size <= limit { return order }
+  List.filled_by(limit, row => order[row * (order.size - 1) / (limit - 1)])
+}
+
 fn running_total(frame: Frame, depths: [Depth], full: F64) -> Html {
   var points: List<(F64, F64)> = [(frame.left, frame.bottom())], done = 0, fallen = 0
   for group in depths.chunks(drawing.steps_per_bar(depths)) {
@@ -55,6 +103,11 @@ fn summary(plan: Plan) -> Text {
   "{units.short_text(plan.storm.years)}-year storm, {depth}, {plan.storm.output_step} min steps"
 }
 
+fn motion_text(motion: Motion?) -> Text {
+  some(moving) = motion else return "not moving"
+  "moving from {moving.from}° at {moving.speed} km/h"
+}
+
 fn hundredths(count: Int) -> Text { units.short_text(TwoPlaces.units(count)) }
 
 fn delay_text(delay: Delay) -> Text {
@@ -63,3 +116,5 @@ fn delay_text(delay: Delay) -> Text {
 
 expect delay_text(0) == "0:00:00"
 expect delay_text(36_065) == "10:01:05"
+expect spread_by_arrival([30, 0, 30, 10], 4) == [1, 3, 0, 2]
+expect spread_by_arrival([60, 50, 40, 30, 20, 10, 0], 3) == [6, 3, 0]

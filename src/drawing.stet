@@ -1,5 +1,6 @@
 // The parts that the charts are made of, as SVG.
 import markup
+import unicode
 import ./units { Depth, Minutes }
 
 pub const width = 800.0
@@ -22,13 +23,19 @@ pub type Anchor = start | middle | end
 
 pub fn pixels(value: F64) -> Text { value.to_fixed(2).without_trailing_zeros() }
 
+// Cuts a text that would run off the chart.
+pub fn shortened(text: Str, max_letters: Size) -> Text {
+  if unicode.grapheme_count(text) <= max_letters { return text }
+  "{unicode.first_graphemes(text, max_letters - 1)}…"
+}
+
 pub fn document(height: F64, title: Str, subtitle: Str, parts: [Html]) -> Text {
   size = "0 0 {pixels(width)} {pixels(height)}"
   svg: Html = """
     <svg xmlns="http://www.w3.org/2000/svg" width="{pixels(width)}" height="{pixels(height)}" viewBox="{size}" font-family="sans-serif" font-size="12">
     <title>{title}</title>
     <rect width="{pixels(width)}" height="{pixels(height)}" fill="#ffffff"/>
-    <text x="24" y="32" font-size="18" font-weight="bold" fill="#1b2733">{title}</text>
+    <text x="24" y="32" font-size="18" font-weight="bold" fill="#1b2733">{shortened(title, 64)}</text>
     <text x="24" y="54" font-size="13" fill="#52606d">{subtitle}</text>
     {parts}</svg>
 
@@ -105,6 +112,7 @@ pub fn round_number_from(least: Int) -> Int {
 expect [1, 2, 3, 5, 6, 11, 499, 501].map(n => round_number_from(n))
   == [1, 2, 5, 5, 10, 20, 500, 1000]
 
+expect shortened("Östra", 5) == "Östra" and shortened("Östra", 4) == "Öst…"
 expect time_marks(60) == (:minutes, 5)
 expect time_marks(1500) == (:hours, 3)
 expect time_marks(30 * 1440) == (:days, 5)

@@ -86,6 +86,8 @@ fn add_files(edit tree: TreeWriter, plans: [Plan], places: [Area]) {
       add_file(edit tree, report.chart_path(plan, area), chart)
       runs.add(plan, area, plan.delays[at], depths)
     }
+
+    add_file(edit tree, report.overview_path(plan), charts.overview_chart(plan, places))
   }
 
   add_file(edit tree, report.run_list_path, runs.take_text())

@@ -57,6 +57,20 @@ test "each series has a chart" with scenarios {
   })
 }
 
+test "a storm's overview lists the areas as it reaches them" with scenarios {
+  with_inputs(() => {
+    write_file("storms.csv", storms_csv.replace("270", "90"))
+    expect run_command(command).exit_code == 0
+    chart = read_file("rain/charts/squall/_overview.svg") else panic("the chart is missing")
+    expect chart.contains("moving from 90° at 36 km/h")
+    expect chart.contains("The tallest bar is 96.00 mm/h.<")
+    (above, some(below)) = chart.cut_text(">+0:00:00<") else panic("the first row is missing")
+    expect above.contains(">East End<")
+      and below.contains(">West<")
+      and below.contains(">+0:15:00<")
+  })
+}
+
 test "a table with less rain in a longer storm is refused, with the cells named" with scenarios {
   with_inputs(() => {
     write_file("rainfall.csv", rainfall_csv.replace("17,27", "17,24"))

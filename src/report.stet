@@ -10,6 +10,9 @@ pub fn series_path(plan: Plan, area: Area) -> Text { "series/{plan.storm.name}/{
 
 pub fn chart_path(plan: Plan, area: Area) -> Text { "charts/{plan.storm.name}/{area.name}.svg" }
 
+// No area's name begins with _.
+pub fn overview_path(plan: Plan) -> Text { "charts/{plan.storm.name}/_overview.svg" }
+
 pub fn series_csv(depths: [Depth], step: Minutes) -> Text {
   var text = "start_min,end_min,depth_mm,intensity_mm_h\n"
   for at, depth in depths {
