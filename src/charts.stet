@@ -37,8 +37,8 @@ pub fn series_chart(plan: Plan, area: Area, delay: Delay, depths: [Depth]) -> Te
   parts.push(drawing.bars(frame, depths, F64(marks * rate_spacing * step) / 60, rain_color))
   parts.push(running_total(frame, depths, F64(marks * total_spacing)))
 
-  peak = "peak {units.intensity(heaviest, step)} mm/h"
-  subtitle = "{summary(plan)}, {peak}, delayed by {delay_text(delay)}"
+  var subtitle = "{summary(plan)}, peak {units.intensity(heaviest, step)} mm/h"
+  if delay > 0 { subtitle.add(", delayed by {delay_text(delay)}") }
   drawing.document(420, "{plan.storm.name} at {area.name}", subtitle, parts)
 }
 

@@ -102,20 +102,19 @@ pub fn time_axis(frame: Frame, minutes: Int) -> List<Html> {
   parts
 }
 
-// The first of 1, 2, 5, 10, 20, 50… that's at least `least`.
+// The first of 1, 2, 3, 4, 5, 6, 8, 10, 15, 20, 25, 30, 40… that's at least `least`.
 pub fn round_number_from(least: Int) -> Int {
-  var power = 1
-  while 5 * power < least { power *= 10 }
-  if power >= least { power } else if 2 * power >= least { 2 * power } else { 5 * power }
+  if least > 80 { return 10 * round_number_from(least.ceil_div(10)) }
+  [1, 2, 3, 4, 5, 6, 8, 10, 15, 20, 25, 30, 40, 50, 60, 80].first_where(n => n >= least) else never
 }
 
-expect [1, 2, 3, 5, 6, 11, 499, 501].map(n => round_number_from(n))
-  == [1, 2, 5, 5, 10, 20, 500, 1000]
+expect [1, 7, 11, 80, 81, 2288, 5001].map(n => round_number_from(n))
+  == [1, 8, 15, 80, 100, 2500, 6000]
 
 expect shortened("Östra", 5) == "Östra" and shortened("Östra", 4) == "Öst…"
 expect time_marks(60) == (:minutes, 5)
 expect time_marks(1500) == (:hours, 3)
-expect time_marks(30 * 1440) == (:days, 5)
+expect time_marks(30 * 1440) == (:days, 3)
 
 test "bars stand on the frame's floor, and dry steps have none" {
   frame = Frame { left: 10, top: 0, width: 30, height: 100 }

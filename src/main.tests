@@ -51,9 +51,9 @@ test "each series has a chart" with scenarios {
       "10-year storm, 27.00 mm in 40 min, 10 min steps, peak 66.00 mm/h, delayed by 0:15:00"
     )
 
-    // The axes run to 100 mm/h and 50 mm, over the 270 pixels above y = 366.
-    expect chart.contains(">100</text>") and chart.contains("M400.5 366V187.8H509.5V366Z")
-    expect chart.contains(">50</text>") and chart.contains(" 730,220.2\"")
+    // The axes run to 75 mm/h and 30 mm, over the 270 pixels above y = 366.
+    expect chart.contains(">75</text>") and chart.contains("M400.5 366V128.4H509.5V366Z")
+    expect chart.contains(">30</text>") and chart.contains(" 730,123\"")
   })
 }
 
