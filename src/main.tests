@@ -135,3 +135,78 @@ test "two runs into one folder don't mix their files" with scenarios {
     scenarios.check_concurrent(command, command.replace("storms.csv", "other.csv"), busy: ["busy"])
   })
 }
+
+type SmallStep = Int where 1 <= it <= 20
+type Rarity = Int where 200 <= it <= 1000
+type Whole = Int where 0 <= it <= 100
+type Offset = Int where -20_000 <= it <= 20_000
+
+// The depths in a series file, in hundredths of a millimeter.
+fn read_depths(path: Str) -> List<Int> {
+  text = read_file(path) else panic("the series is missing")
+  text.lines()[1..].map(line => {
+    (units.TwoPlaces.read(line.split(',').get(2) else "") else panic("that's no depth")).units
+  })
+}
+
+test "whatever the storm, its files keep the rules" (
+  wanted_count: SmallStep,
+  step: SmallStep,
+  output_step: SmallStep,
+  rarity: Rarity,
+  peak: Whole,
+  east: Offset,
+) with scenarios {
+  minutes = step * wanted_count.clamp(10.ceil_div(step), 40 / step)  // This keeps it in the table.
+  years = units.TwoPlaces.units(rarity)
+  with_inputs(() => {
+    write_file("areas.csv", "name,east_m,north_m\na,0,0\nb,{east},777\n")
+    write_file(
+      "storms.csv",
+      "{storms_header}\ns,{minutes},{years},{peak},{step},{output_step},270,3.6\n",
+    )
+    expect run_command(command).exit_code == 0
+
+    runs = (read_file("rain/runs.csv") else panic("the run list is missing")).lines()
+      .map(line => Text(line))
+    expect runs.size == 3
+    for run in runs[1..] {
+      cells = run.split(',').list()
+      depths = read_depths("rain/{cells[10]}")
+      expect units.TwoPlaces.units(depths.sum()).text() == cells[4]
+      expect depths.all(depth => depth >= 0)
+
+      // The storm goes east at a meter a second.
+      delay = max(if cells[1] == "a" { -east } else { east }, 0)
+      length = output_step * 60
+      expect cells[5] == "{delay}"
+      expect depths.size == (east.abs() + minutes * 60).ceil_div(length)
+      expect depths[..delay / length].sum() == 0
+      expect depths[(delay + minutes * 60).ceil_div(length)..].sum() == 0
+    }
+  })
+}
+
+table Input | path: Str      | text: Str {
+  rainfall  | "rainfall.csv" | rainfall_csv
+  areas     | "areas.csv"    | areas_csv
+  storms    | "storms.csv"   | storms_csv
+}
+
+// Changes one byte of an input, or cuts the input off there.
+test "a damaged input is used or refused, and never causes a crash" (
+  input: Input,
+  position: u16,
+  new_byte: u8?,
+) with scenarios {
+  var bytes = copy input.text.bytes
+  at = Int(position) % bytes.size
+  if new_byte is some(byte) { bytes[at] = byte } else { bytes.truncate(at) }
+  with_inputs(() => {
+    write_file(input.path, bytes)
+    outcome = run_command(command)
+    has_output = read_file("rain/runs.csv") is not none
+    expect outcome.exit_code == if bytes.utf8() is none { 2 } else if has_output { 0 } else { 1 }
+    expect outcome.stderr.is_empty() == has_output
+  })
+}

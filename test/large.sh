@@ -1,0 +1,44 @@
+#!/bin/sh
+# Runs the built program, $PROGRAM, at its limits, and adds up every series that it writes.
+set -eu
+
+storms_header=name,minutes,years,peak_percent,step_min,output_step_min,from_degrees,speed_kmh
+
+# Builds the storms into the folder $1, and checks its $2 series against the run list.
+build_and_check() {
+  "$PROGRAM" --rainfall rainfall.csv --areas areas.csv --storms storms.csv --out "$1"
+  (cd "$1" && awk -F, -v expected="$2" '
+    function hundredths(text) { sub(/\./, "", text); return text + 0 }
+    NR > 1 {
+      sum = 0; steps = 0
+      getline line < $11
+      while ((getline line < $11) > 0) {
+        split(line, cells, ",")
+        if (cells[3] !~ /^[0-9]+\.[0-9][0-9]$/) { print $11 ": bad depth in " line; bad = 1 }
+        sum += hundredths(cells[3]); steps++
+      }
+      close($11)
+      if (sum != hundredths($5) || steps != $8) { print $11 ": " sum " in " steps " steps"; bad = 1 }
+    }
+    END { exit bad || NR - 1 != expected }
+  ' runs.csv)
+}
+
+# The deepest storm lasts a year in steps of a minute, and takes a year to reach the second area.
+printf 'minutes,0.01,1000000\n1,0.01,0.01\n527040,0.02,100000\n' > rainfall.csv
+printf 'name,east_m,north_m\nfirst,0,0\nlast,31622400,0\n' > areas.csv
+printf '%s\n' "$storms_header" deepest,527040,1000000,37.5,1,,270,3.6 \
+  driest,527040,0.01,100,527040,1,, > storms.csv
+build_and_check year 4
+grep -q '^deepest,last,527040,1000000,100000.00,31622400,1,1054080,' year/runs.csv
+
+# Three storms cross a city of 1,000 areas.
+printf 'minutes,2,100\n5,7.1,15.6\n60,21.3,48.7\n1440,49.2,106.4\n' > rainfall.csv
+awk 'BEGIN {
+  print "name,east_m,north_m"
+  for (i = 0; i < 1000; i++) print "area-" i "," (i * 7919) % 30000 "," (i * 104729) % 20000
+}' > areas.csv
+printf '%s\n' "$storms_header" a,60,10,35,5,1,250,20 b,360,75,50,10,7,45,12 \
+  c,1440,100,50,5,,180,40 > storms.csv
+build_and_check city 3000
+grep -q 'Showing 20 of 1000 areas' city/charts/a/_overview.svg
