@@ -65,7 +65,7 @@ fn save(folder: cli.File, plans: [Plan], places: [Area]) {
     message = if e.code == "exists" {
       "{folder.text()} already exists and isn't an empty folder. Remove it, or choose another --out"
     } else {
-      "can't write {folder.text()}: {e.operator_message()}"
+      "can't write the output: {e.operator_message()}"
     }
 
     fail Failure { outcome: :unwritable, messages: [message] }
@@ -113,7 +113,7 @@ fn run(options: Options) {
 fn main() -> u8 {
   options = cli.read<Options>("designstorm", reject_repeats: true) catch e { return cli.report(e) }
   run(options) catch failure {
-    for message in failure.messages { io.print_error("designstorm: {message}") }
+    for message in failure.messages { Log.line("designstorm: {system.unquoted_line(message)}") }
     return failure.outcome.exit_code
   }
 

@@ -95,6 +95,24 @@ test "one bad storm stops them all" with scenarios {
   })
 }
 
+test "a cell's control characters don't reach the terminal" with scenarios {
+  with_inputs(() => {
+    write_file("areas.csv", "name,east_m,north_m\na,\"\u{1b}[8m\n1\",0\n")
+    stderr = run_command(command).stderr
+    expect stderr.starts_with("designstorm: areas.csv: cell B2: expected meters")
+    expect stderr.count("\n") == 1 and not stderr.contains("\u{1b}")
+  })
+}
+
+test "the folder above the output has to exist" with scenarios {
+  with_inputs(() => {
+    expect run_command("{command}/new") == CommandResult {
+      exit_code: 3,
+      stderr: "designstorm: can't write the output: rain/new: no such file or folder\n",
+    }
+  })
+}
+
 test "a missing input exits with 2" with scenarios {
   with_inputs(() => {
     scenarios.remove_file("rainfall.csv")
