@@ -45,6 +45,19 @@ pub fn Plan.new(take storm: Storm, table: Table, positions: [Position]) -> Plan 
       and result.depth() == curve.depth(old storm.minutes)
   }
 
+  // The rain has the shape that was designed.
+  claim if succeeds and Curve.of(table, old storm.years) is some(curve) {
+    shape = hyetograph.design(curve, old storm.minutes, old storm.step, old storm.peak)
+    result.rain.step == old storm.step
+      and every at, depth in shape { result.rain.totals[at + 1] - result.rain.totals[at] == depth }
+  }
+
+  // A storm that fits the table is only ever refused for its speed.
+  claim if Curve.of(table, old storm.years) is some(curve) {
+    fits = curve.shortest() <= old storm.minutes <= curve.longest()
+    if fits and old storm.minutes % old storm.step == 0 { succeeds or fails Obstacle.too_slow }
+  }
+
   curve = Curve.of(table, storm.years) else fail Obstacle.years_beyond_table
   if not curve.shortest() <= storm.minutes <= curve.longest() { fail Obstacle.minutes_beyond_table }
   if storm.minutes % storm.step != 0 { fail Obstacle.uneven_step }
