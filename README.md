@@ -71,8 +71,7 @@ step at most half of `step_min`, as the cloudburst does.
 Proved, for every input:
 - A table is refused exactly when some longer or rarer storm in it brings less rain, and each pair
   of cells that's picked out really breaks that rule.
-- A storm that's in the table gets that cell's depth, and one beyond the table is refused. A return
-  period between two columns gets depths between theirs.
+- A storm that's in the table gets that cell's depth, and one beyond the table is refused.
 - Every series adds up to its storm's depth exactly, whatever the delay and the time step. Delaying
   a storm or changing its step never makes a depth negative.
 - Before it's delayed or its step is changed, a storm's rain builds up to the chosen peak step and
@@ -80,9 +79,9 @@ Proved, for every input:
 - An area is dry in every step that ends by its delay, or begins after the storm has passed. All of
   a storm's series have the same number of steps.
 
-Checked on every run, because they rest on floating-point logarithms: a duration between two rows
-gets a depth between theirs, and no step is negative as the storm is first broken up. If a check
-failed, the program would stop and leave no output folder.
+Checked on every run, because they rest on floating-point logarithms: a storm between two rows or
+columns gets a depth between theirs, and no step is negative as the storm is first broken up. If a
+check failed, the program would stop and leave no output folder.
 
 Only tested: the interpolated values themselves, which side of the peak each step goes to, working
 out delays from positions, reading the inputs and naming their cells, writing the series and the run
