@@ -38,15 +38,35 @@ pub fn Curve.of(table: Table, years: Years) -> Curve? {
     }
   }
 
+  // Any other is blended from the columns on either side of it, and from no others.
+  claim if result is some(curve) {
+    every column in 1..grid.years.size {
+      if grid.years[column - 1] < years < grid.years[column] {
+        weight = weight_between(grid.years[column - 1], years, grid.years[column])
+        every at, row in grid.rows {
+          curve.points[at].total == blend(row.totals[column - 1], row.totals[column], weight)
+        }
+      }
+    }
+  }
+
   periods = table.grid.years
   right = try periods.find_where(period => period >= years)
   if periods[right] == years { return between_columns(table, right, right, 0) }
   if right == 0 { return none }
 
-  share = log_share(F64(periods[right - 1]), F64(years), F64(periods[right]))
-  weight = (share * F64(whole_weight)).round().to_int(0, whole_weight)
+  between_columns(
+    table,
+    right - 1,
+    right,
+    weight_between(periods[right - 1], years, periods[right]),
+  )
+}
+
+fn weight_between(commoner: Years, years: Years, rarer: Years) -> Weight {
+  share = log_share(F64(commoner), F64(years), F64(rarer))
+  (share * F64(whole_weight)).round().to_int(0, whole_weight)
     else panic("the return period is between the two columns")
-  between_columns(table, right - 1, right, weight)
 }
 
 fn between_columns(table: Table, left: Size, right: Size, weight: Weight) -> Curve {
@@ -61,6 +81,9 @@ fn between_columns(table: Table, left: Size, right: Size, weight: Weight) -> Cur
 
 // This works in whole numbers so that rounding can't put two durations out of order.
 fn blend(low: Total, high: Total, weight: Weight) -> Total {
+  // It's the nearest hundredth to the straight line from `low` to `high`.
+  claim -whole_weight < 2 * ((result - low) * whole_weight - (high - low) * weight) <= whole_weight
+
   (low * (whole_weight - weight) + high * weight + whole_weight / 2) / whole_weight
 }
 

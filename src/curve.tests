@@ -1,3 +1,4 @@
+import ./samples { Gains }
 import ./table_file
 
 fn curve_of(text: Str, years: Years) -> Curve? { Curve.of(table_file.parse(text), years) }
@@ -30,6 +31,79 @@ test "rain is steady within the table's shortest duration" {
 
 test "a return period beyond the table has no curve" {
   expect curve_of(sample, each(1.99, 50.01)) is none
+}
+
+fn city_depth(years: Years, minutes: Minutes) -> Depth {
+  depth_of(samples.city_csv, years, minutes)
+}
+
+// These were worked out apart from this program, in 50-digit decimals.
+test city_depth {
+  // Between each two columns
+  3, 5        => 803
+  7, 30       => 2405
+  20, 60      => 3747
+  30, 360     => 6458
+  75, 1440    => 10204
+  // Between each two rows
+  10, 7       => 1301
+  10, 12      => 1749
+  10, 20      => 2194
+  10, 45      => 2968
+  10, 90      => 3668
+  10, 180     => 4405
+  10, 600     => 5910
+  10, 1000    => 6656
+  // Between both
+  3, 1000     => 5044
+  20, 45      => 3398
+  75, 90      => 5255
+  99.99, 1439 => 10638
+}
+
+// The height at `x` of the straight line through two points.
+fn on_line(from: (F64, F64), to: (F64, F64), x: F64) -> F64 {
+  from.1 + (to.1 - from.1) * (x - from.0) / (to.0 - from.0)
+}
+
+// The extra hundredth of a unit allows for a Weight, which is itself rounded.
+fn is_nearest(depth: Depth, exact: F64) -> Bool { (F64(depth) - exact).abs() <= 0.51 }
+
+type Eighths = Int where 0 <= it <= 8
+
+test "between any two columns, depth is on the line that joins those two" (
+  gains: Gains,
+  way: Eighths,
+) {
+  table = samples.table_of(gains)
+  periods = table.grid.years
+  for right in 1..periods.size {
+    (low, high) = (periods[right - 1], periods[right])
+    years = Years(units.TwoPlaces.units(low.units + (high.units - low.units) * way / 8))
+    curve = Curve.of(table, years) else panic("that's inside the table")
+    for at, row in table.grid.rows {
+      from = (F64(low).log10(), F64(row.totals[right - 1]))
+      to = (F64(high).log10(), F64(row.totals[right]))
+      expect is_nearest(curve.points[at].total, on_line(from, to, F64(years).log10()))
+    }
+  }
+}
+
+test "between any two rows, depth is on the line that joins those two" (
+  gains: Gains,
+  way: Eighths,
+) {
+  table = samples.table_of(gains)
+  for years in table.grid.years {
+    curve = Curve.of(table, years) else panic("that's a column of the table")
+    for at in 1..curve.points.size {
+      (shorter, longer) = (curve.points[at - 1], curve.points[at])
+      minutes = shorter.minutes + (longer.minutes - shorter.minutes) * way / 8
+      from = (F64(shorter.minutes).ln(), F64(shorter.total).ln())
+      to = (F64(longer.minutes).ln(), F64(longer.total).ln())
+      expect is_nearest(curve.depth(minutes), on_line(from, to, F64(minutes).ln()).exp())
+    }
+  }
 }
 
 type Gain = Int where 0 <= it <= 3_000_000
