@@ -126,3 +126,34 @@ test "between cells too, a longer or rarer storm never has less rain" (
   expect depth <= depth_of(text, years, min(shorter + 1, units.minutes_in_year))
   if Years.of(years + 0.01) is some(rarer) { expect depth <= depth_of(text, rarer, shorter) }
 }
+
+fn never_falls_by_the_minute(curve: Curve) -> Bool {
+  List.filled_by(curve.longest(), at => curve.depth(at + 1)).is_sorted()
+}
+
+test "no minute of any city's curve takes rain away" (gains: Gains, way: Eighths) {
+  curve =
+    Curve.of(samples.table_of(gains), Years(2 + 12 * way)) else panic("that's inside the table")
+  expect never_falls_by_the_minute(curve)
+}
+
+// The flattest line is where one minute's float is closest to the next.
+test "no minute of a year takes rain away, on the flattest line or the steepest" {
+  curve = curve_of("minutes,2\n1,{each("99999.99", "0.01")}\n527040,100000\n", 2)
+    else panic("that's the table's column")
+  expect never_falls_by_the_minute(curve)
+}
+
+test "a slightly rarer storm has no less rain on either side of a column" (
+  gains: Gains,
+  way: Eighths,
+) {
+  table = samples.table_of(gains)
+  for column in table.grid.years[1..5] {
+    depths = [column - 0.01, column, column + 0.01].map(years => {
+      (Curve.of(table, years) else panic("that's inside the table")).depth(5 + 179 * way)
+    })
+
+    expect depths.is_sorted()
+  }
+}

@@ -9,6 +9,7 @@ const hundred_percent = 10_000  // in a Percent's units
 
 pub fn design(curve: Curve, minutes: Minutes, step: Minutes, peak: Percent) -> List<Depth> {
   require minutes <= curve.longest(), minutes % step == 0
+  claim never panics except [Curve.depth]
   claim result.size * step == minutes
   claim result.sum() == curve.depth(minutes)
   claim peaks_at(result, peak_step(minutes / step, peak))
@@ -35,16 +36,50 @@ pub fn peak_step(count: Minutes, peak: Percent) -> Size {
 // so no rain is lost to rounding.
 fn blocks(curve: Curve, count: Minutes, step: Minutes) -> List<Depth> {
   require count * step <= curve.longest()
+  claim never panics except [Curve.depth]  // A negative Depth would, so there's none.
   claim result.size == count
   claim result.sum() == curve.depth(count * step)
 
+  // The first blocks add up to a shorter storm: the table's own if it has one of that length, and
+  // otherwise the interpolated one.
+  claim every point in curve.points {
+    every width in 1..=count {
+      if width * step == point.minutes { result[..width].sum() == point.total }
+    }
+  }
+
+  spec is_in_order = every i in 1..=count {
+    every j in i..=count { curve.depth(i * step) <= curve.depth(j * step) }
+  }
+
+  claim if is_in_order {
+    every width in 1..=count { result[..width].sum() == curve.depth(width * step) }
+  }
+
+  total = curve.depth(count * step)
   var depths = List<Depth>(), fallen: Depth = 0
   for done in 0..count {
-    invariant depths.size == done and depths.sum() == fallen
-    invariant done == 0 or fallen == curve.depth(done * step)
+    invariant depths.size == done and depths.sum() == fallen and fallen <= total
+    invariant done == 0 or fallen >= min(curve.depth(done * step), total)
+    invariant every point in curve.points {
+      if point.minutes >= done * step { fallen <= point.total }
+    }
 
-    reached = curve.depth((done + 1) * step)
-    depths.push(Depth.of(reached - fallen) else panic("a longer storm has no less rain"))
+    invariant every point in curve.points {
+      every width in 1..=done {
+        if width * step == point.minutes { depths[..width].sum() == point.total }
+      }
+    }
+
+    invariant if is_in_order { done == 0 or fallen == curve.depth(done * step) }
+    invariant if is_in_order {
+      every width in 1..=done { depths[..width].sum() == curve.depth(width * step) }
+    }
+
+    // Between the table's rows, depths come from floats, which can't be proved to round in order.
+    // No test has seen them fail to, but with this a block isn't negative even if they do.
+    reached = curve.depth((done + 1) * step).clamp(fallen, total)
+    depths.push(reached - fallen)
     fallen = reached
   }
 
