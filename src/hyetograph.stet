@@ -1,5 +1,6 @@
 // Builds a hyetograph, which is a storm's rain for each time step, by the alternating block method.
 import ./curve { Curve }
+import ./stretches { eases_after, peaks_at, wettest_at_least, wettest_at_most }
 import ./units { Depth, Minutes, TwoPlaces }
 
 // How far through a storm its peak comes.
@@ -9,19 +10,35 @@ const hundred_percent = 10_000  // in a Percent's units
 
 pub fn design(curve: Curve, minutes: Minutes, step: Minutes, peak: Percent) -> List<Depth> {
   require minutes <= curve.longest(), minutes % step == 0
+  spec steps = minutes / step
+  spec gains = blocks(curve, steps, step)
   claim never panics except [Curve.depth]
   claim result.size * step == minutes
   claim result.sum() == curve.depth(minutes)
   claim peaks_at(result, peak_step(minutes / step, peak))
+  claim is_permutation(result, gains)
+
+  // The storm holds every shorter one of its rarity, so it never tests a drain too gently.
+  claim every width in 1..=steps {
+    wettest_at_least(result, width, min(curve.depth(width * step), curve.depth(minutes)))
+  }
+
+  // Its wettest stretch has exactly the table's depth, if no later block outweighs an earlier one.
+  // If some do by `slack`, as rounding can by a hundredth, it has at most that much more a step.
+  claim every point in curve.points {
+    every width in 1..=steps {
+      if width * step == point.minutes {
+        wettest_at_least(result, width, point.total) and every slack: Depth {
+          if eases_after(gains, width, slack) {
+            wettest_at_most(result, width, point.total + width * slack)
+          }
+        }
+      }
+    }
+  }
 
   count = minutes / step
   arrange(blocks(curve, count, step), peak_step(count, peak))
-}
-
-// Rain never eases on the way up to the peak, and never picks up after it.
-pub spec fn peaks_at(depths: [Depth], peak: Int) -> Bool {
-  (every i in 0..peak { depths[i] <= depths[i + 1] })
-    and (every i in peak + 1..depths.size { depths[i - 1] >= depths[i] })
 }
 
 // The step in which the peak falls. If it's on the line between two, that's the earlier one.
@@ -39,6 +56,10 @@ fn blocks(curve: Curve, count: Minutes, step: Minutes) -> List<Depth> {
   claim never panics except [Curve.depth]  // A negative Depth would, so there's none.
   claim result.size == count
   claim result.sum() == curve.depth(count * step)
+
+  claim every width in 1..=count {
+    result[..width].sum() >= min(curve.depth(width * step), curve.depth(count * step))
+  }
 
   // The first blocks add up to a shorter storm: the table's own if it has one of that length, and
   // otherwise the interpolated one.
@@ -61,6 +82,10 @@ fn blocks(curve: Curve, count: Minutes, step: Minutes) -> List<Depth> {
   for done in 0..count {
     invariant depths.size == done and depths.sum() == fallen and fallen <= total
     invariant done == 0 or fallen >= min(curve.depth(done * step), total)
+    invariant every width in 1..=done {
+      depths[..width].sum() >= min(curve.depth(width * step), total)
+    }
+
     invariant every point in curve.points {
       if point.minutes >= done * step { fallen <= point.total }
     }
@@ -94,6 +119,15 @@ fn arrange(blocks: [Depth], peak: Size) -> List<Depth> {
   claim result.size == blocks.size
   claim result.sum() == blocks.sum()
   claim peaks_at(result, peak)
+  claim is_permutation(result, blocks)
+  claim every width in 1..=blocks.size { wettest_at_least(result, width, blocks[..width].sum()) }
+  claim every width in 1..=blocks.size {
+    every slack: Depth {
+      if eases_after(blocks, width, slack) {
+        wettest_at_most(result, width, blocks[..width].sum() + width * slack)
+      }
+    }
+  }
 
   ranked = blocks.sorted().reversed()
   room_after = blocks.size - 1 - peak
@@ -106,6 +140,7 @@ fn arrange(blocks: [Depth], peak: Size) -> List<Depth> {
     }
 
     invariant depths.sum() == ranked[..rank].sum() and peaks_at(depths, peak)
+    invariant is_permutation(depths[first..last + 1], ranked[..rank])
 
     // Each side's share is taken at the middle of its next step.
     if (2 * (last - peak) + 1) * peak <= (2 * (peak - first) + 1) * room_after {
@@ -115,6 +150,23 @@ fn arrange(blocks: [Depth], peak: Size) -> List<Depth> {
       first -= 1
       depths[first] = ranked[rank]
     }
+  }
+
+  prove is_permutation(depths, blocks)
+  prove every width in 1..=blocks.size {
+    wettest_at_least(depths, width, blocks[..width].sum())
+  } by {
+    stretches.arranging_loses_no_stretch(depths, blocks, peak, width)
+  }
+
+  prove every width in 1..=blocks.size {
+    every slack: Depth {
+      if eases_after(blocks, width, slack) {
+        wettest_at_most(depths, width, blocks[..width].sum() + width * slack)
+      }
+    }
+  } by {
+    stretches.arranging_adds_no_stretch(depths, blocks, width, slack)
   }
 
   depths

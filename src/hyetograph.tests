@@ -1,3 +1,4 @@
+import ./samples { Gains }
 import ./table_file
 
 test "a central peak alternates, beginning after the peak" {
@@ -20,18 +21,71 @@ test "arranging only reorders the blocks" (blocks: List<Depth>, position: u16) {
   expect arrange(blocks, Int(position) % blocks.size).sorted() == blocks.sorted()
 }
 
+type Count = Int where 1 <= it <= 60
+
+test "the two sides of the peak fill in proportion to their lengths" (count: Count, position: u16) {
+  peak = Int(position) % count
+  ranks = arrange(List.filled_by(count, at => Depth(count - at)), peak).map(depth => count - depth)
+  for placed in 1..count {
+    // The side before the peak has its share of the steps so far, to within half a step.
+    before = ranks[..peak].count(rank => rank <= placed)
+    expect 2 * (before * (count - 1) - placed * peak).abs() <= count - 1
+  }
+}
+
 expect peak_step(12, 0) == 0
 expect peak_step(12, 50) == 5
 expect peak_step(12, 50.01) == 6
 expect peak_step(12, 100) == 11
 
+fn wettest(depths: [Depth], width: Size) -> Int? {
+  List.filled_by(depths.size - width + 1, at => depths[at..at + width].sum()).max()
+}
+
 test "the wettest stretch of each length holds the table's depth for that length" {
   table = table_file.parse("minutes,2\n5,8.1\n10,12.4\n30,21.03\n60,26\n120,31.5\n")
   curve = Curve.of(table, 2) else panic("that's the table's column")
   depths = design(curve, 120, 5, each(0, 20, 37.5, 50, 100))
-  for point in curve.points {
-    width = point.minutes / 5
-    windows = List.filled_by(depths.size - width + 1, at => depths[at..at + width].sum())
-    expect windows.max() == point.total
+  for point in curve.points { expect wettest(depths, point.minutes / 5) == point.total }
+}
+
+type Rarity = Int where 200 <= it <= 10_000  // in hundredths of a year
+type Step = Int where 1 <= it <= 24
+
+// This shows that a natural table meets the condition in the claims of `design`.
+test "a city's storm has each shorter storm's depth, to within a hundredth a step" (
+  rarity: Rarity,
+  step: Step,
+  count: Count,
+  peak: Percent,
+) {
+  curve = Curve.of(table_file.parse(samples.city_csv), TwoPlaces.units(rarity))
+    else panic("that's inside the table")
+  depths = design(curve, count * step, step, peak)
+  for width in 1..=count {
+    rain = wettest(depths, width) else panic("the storm is that long")
+    expect 0 <= rain - curve.depth(width * step) <= width
   }
+}
+
+test "for any table, the wettest stretch has the heaviest of what each step adds" (
+  gains: Gains,
+  rarity: Rarity,
+  step: Step,
+  count: Count,
+  peak: Percent,
+) {
+  curve =
+    Curve.of(samples.table_of(gains), TwoPlaces.units(rarity)) else panic("that's inside the table")
+  totals: List<Int> = [0] + List.filled_by(count, at => Int(curve.depth((at + 1) * step)))
+  added = List.filled_by(count, at => totals[at + 1] - totals[at]).sorted()
+  depths = design(curve, count * step, step, peak)
+  for width in 1..=count {
+    expect wettest(depths, width) == added.last_items(width).sum()
+  }
+}
+
+test "rain that gets more intense with duration has its heaviest step at the peak" {
+  curve = Curve.of(table_file.parse("minutes,2\n5,5\n10,12\n"), 2) else panic("that's the column")
+  expect design(curve, 10, 5, 0) == [700, 500]
 }

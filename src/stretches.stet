@@ -1,0 +1,117 @@
+// Terms and lemmas for claims about a storm's wettest stretch of each length. None of it is built.
+import ./units { Depth }
+
+// Rain never eases on the way up to the peak, and never picks up after it.
+pub spec fn peaks_at(depths: [Depth], peak: Int) -> Bool {
+  (every i in 0..peak { depths[i] <= depths[i + 1] })
+    and (every i in peak + 1..depths.size { depths[i - 1] >= depths[i] })
+}
+
+// Some `width` steps in a row hold at least this much rain.
+pub spec fn wettest_at_least(depths: [Depth], width: Int, rain: Int) -> Bool {
+  width >= 0 and any start in 0..=depths.size - width { depths[start..start + width].sum() >= rain }
+}
+
+// No `width` steps in a row hold more than this.
+pub spec fn wettest_at_most(depths: [Depth], width: Int, rain: Int) -> Bool {
+  width >= 0
+    and every start in 0..=depths.size - width { depths[start..start + width].sum() <= rain }
+}
+
+// No block after the first `width` is heavier than one of those by more than `slack`.
+pub spec fn eases_after(blocks: [Depth], width: Int, slack: Int) -> Bool {
+  0 <= width <= blocks.size and every early in 0..width {
+    every late in width..blocks.size { blocks[late] <= blocks[early] + slack }
+  }
+}
+
+// The rain that stands above a level, in all the steps together. It doesn't depend on their order,
+// which is how the lemmas compare a storm's steps with its blocks.
+spec fn rain_above(depths: [Depth], level: Int) -> Int {
+  depths.sum(depth => max(depth - level, 0))
+}
+
+proof fn stretch_is_within_rain_above(depths: [Depth], start: Int, end: Int, level: Int) {
+  require 0 <= start <= end <= depths.size
+  claim depths[start..end].sum() <= (end - start) * level + rain_above(depths, level)
+}
+
+proof fn heaviest_stretch_has_all_rain_above(depths: [Depth], start: Int, end: Int, level: Int) {
+  require 0 <= start <= end <= depths.size
+  require every at, depth in depths {
+    if start <= at < end { depth >= level } else { depth <= level }
+  }
+
+  claim depths[start..end].sum() == (end - start) * level + rain_above(depths, level)
+}
+
+// Where the wettest stretch starts. It grows from the peak, toward whichever side has more rain.
+spec fn wettest_start(depths: [Depth], peak: Int, width: Int) -> Int {
+  decreases width
+
+  if width <= 1 { return peak }
+  start = wettest_start(depths, peak, width - 1)
+  before = depths.get(start - 1) else return start
+  after = depths.get(start + width - 1) else return start - 1
+  if before > after { start - 1 } else { start }
+}
+
+proof fn falls_away_from_peak(depths: [Depth], peak: Int) {
+  require 0 <= peak < depths.size, peaks_at(depths, peak)
+  claim every i in 0..=peak {
+    every j in i..=peak { depths[i] <= depths[j] }
+  }
+
+  claim every i in peak..depths.size {
+    every j in i..depths.size { depths[i] >= depths[j] }
+  }
+}
+
+proof fn wettest_has_heaviest_steps(depths: [Depth], peak: Int, width: Int) {
+  require 0 <= peak < depths.size, 1 <= width <= depths.size, peaks_at(depths, peak)
+  decreases width
+
+  spec start = wettest_start(depths, peak, width)
+  claim 0 <= start <= peak < start + width <= depths.size
+  claim every at, depth in depths {
+    level = min(depths[start], depths[start + width - 1])
+    if start <= at < start + width { depth >= level } else { depth <= level }
+  }
+
+  falls_away_from_peak(depths, peak)
+  if width > 1 { wettest_has_heaviest_steps(depths, peak, width - 1) }
+}
+
+// Once blocks are arranged around a peak, some stretch has as much rain as the first ones had.
+pub proof fn arranging_loses_no_stretch(depths: [Depth], blocks: [Depth], peak: Int, width: Int) {
+  require is_permutation(depths, blocks), 0 <= peak < depths.size, peaks_at(depths, peak)
+  require 1 <= width <= blocks.size
+  claim wettest_at_least(depths, width, blocks[..width].sum())
+
+  permutation_size(depths, blocks)
+  wettest_has_heaviest_steps(depths, peak, width)
+  start = wettest_start(depths, peak, width)
+  level = min(depths[start], depths[start + width - 1])
+  heaviest_stretch_has_all_rain_above(depths, start, start + width, level)
+  stretch_is_within_rain_above(blocks, 0, width, level)
+  permutation_sum(depths, blocks, depth => max(depth - level, 0))
+  prove depths[start..start + width].sum() >= blocks[..width].sum()
+}
+
+// If the first blocks are the heaviest, no stretch has more than they do, however they're arranged.
+pub proof fn arranging_adds_no_stretch(depths: [Depth], blocks: [Depth], width: Int, slack: Int) {
+  require is_permutation(depths, blocks), width >= 1, slack >= 0, eases_after(blocks, width, slack)
+  claim wettest_at_most(depths, width, blocks[..width].sum() + width * slack)
+
+  lightest = blocks[..width].min() else 0
+  level = lightest + slack
+  permutation_sum(depths, blocks, depth => max(depth - level, 0))
+  prove rain_above(blocks[width..], level) == 0
+  prove rain_above(blocks[..width], level) <= blocks[..width].sum() - width * lightest
+  prove rain_above(blocks, level) <= blocks[..width].sum() - width * lightest
+  prove every start in 0..=depths.size - width {
+    depths[start..start + width].sum() <= blocks[..width].sum() + width * slack
+  } by {
+    stretch_is_within_rain_above(depths, start, start + width, level)
+  }
+}
