@@ -30,6 +30,25 @@ pub fn MassCurve.depth(self) -> Depth { @totals[@totals.size - 1] }
 
 pub fn MassCurve.seconds(self) -> Int { (@totals.size - 1) * @step * 60 }
 
+// The rain that has fallen this long after the storm began, if it's steady within each step. It's
+// multiplied by the seconds in a step, so that nothing is rounded.
+pub spec fn MassCurve.exact_by(self, seconds: Int) -> Int {
+  length = @step * 60
+  if seconds <= 0 { return 0 }
+  at = seconds / length
+  if at >= @totals.size - 1 { return @totals[@totals.size - 1] * length }
+  @totals[at] * length + (@totals[at + 1] - @totals[at]) * (seconds % length)
+}
+
+// The series is this storm, later by `delay`. By the end of each of its steps it has had what the
+// storm had that much earlier, to the nearest hundredth.
+pub spec fn MassCurve.is_repeated_by(self, series: [Depth], step: Minutes, delay: Delay) -> Bool {
+  length = @step * 60
+  every done in 0..=series.size {
+    -length < 2 * (series[..done].sum() * length - @exact_by(done * step * 60 - delay)) <= length
+  }
+}
+
 // The rain that has fallen this long after the storm began.
 fn MassCurve.fallen_by(self, seconds: Int) -> Depth {
   claim never panics
@@ -37,12 +56,7 @@ fn MassCurve.fallen_by(self, seconds: Int) -> Depth {
   claim if seconds >= @seconds() { result == @depth() }
 
   // Rain is steady within a step, and the result is the nearest hundredth to that.
-  claim if 0 <= seconds < @seconds() {
-    length = @step * 60
-    at = seconds / length
-    exact = @totals[at] * length + (@totals[at + 1] - @totals[at]) * (seconds % length)
-    -length < 2 * (result * length - exact) <= length
-  }
+  claim -@step * 60 < 2 * (result * @step * 60 - @exact_by(seconds)) <= @step * 60
 
   if seconds <= 0 { return 0 }
   if seconds >= @seconds() { return @depth() }
@@ -64,6 +78,10 @@ proof fn rain_only_adds_up(curve: MassCurve, earlier: Int, later: Int) {
   claim curve.fallen_by(earlier) <= curve.fallen_by(later)
 }
 
+pub proof fn MassCurve.is_exact_between_steps(self) {
+  claim every at, total in @totals { @fallen_by(at * @step * 60) == total }
+}
+
 // The fewest steps that hold the whole storm after this delay.
 pub fn MassCurve.steps_needed(self, delay: Delay, step: Minutes) -> StepCount {
   claim (result - 1) * step * 60 < delay + @seconds() <= result * step * 60
@@ -81,6 +99,8 @@ pub fn MassCurve.series(self, delay: Delay, step: Minutes, count: StepCount) -> 
     depth == @fallen_by((at + 1) * step * 60 - delay) - @fallen_by(at * step * 60 - delay)
   }
 
+  claim @is_repeated_by(result, step, delay)
+
   // It's dry before the storm arrives, and after it has passed.
   claim every at, depth in result {
     if (at + 1) * step * 60 <= delay or at * step * 60 >= delay + @seconds() { depth == 0 }
@@ -90,6 +110,7 @@ pub fn MassCurve.series(self, delay: Delay, step: Minutes, count: StepCount) -> 
   for at in 0..count {
     invariant depths.size == at and depths.sum() == fallen
     invariant fallen == @fallen_by(at * step * 60 - delay)
+    invariant every done in 0..=at { depths[..done].sum() == @fallen_by(done * step * 60 - delay) }
 
     proof rain_only_adds_up(self, at * step * 60 - delay, (at + 1) * step * 60 - delay)
     reached = @fallen_by((at + 1) * step * 60 - delay)

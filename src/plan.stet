@@ -32,6 +32,11 @@ pub type Plan {
     delay + @rain.seconds() <= @step_count * @storm.output_step * 60
   }
 
+  // There are no more steps than the last area needs.
+  claim any delay in @delays {
+    delay + @rain.seconds() > (@step_count - 1) * @storm.output_step * 60
+  }
+
 pub fn Plan.new(take storm: Storm, table: Table, positions: [Position]) -> Plan {
   require not positions.is_empty()
   claim if succeeds {
@@ -50,6 +55,18 @@ pub fn Plan.new(take storm: Storm, table: Table, positions: [Position]) -> Plan 
     shape = hyetograph.design(curve, old storm.minutes, old storm.step, old storm.peak)
     result.rain.step == old storm.step
       and every at, depth in shape { result.rain.totals[at + 1] - result.rain.totals[at] == depth }
+  }
+
+  // Each area has the delay of its own position, or none if the storm doesn't move.
+  claim if succeeds {
+    match old storm.motion {
+      some(motion) => travel.delays(positions, motion) returns delays and result.delays == delays
+      none => every delay in result.delays { delay == 0 }
+    }
+  }
+
+  claim if fails Obstacle.too_slow {
+    old storm.motion is some(motion) and travel.delays(positions, motion) fails travel.TooSlow {}
   }
 
   // A storm that fits the table is only ever refused for its speed.
@@ -82,6 +99,17 @@ pub fn Plan.series(self, area: Size) -> List<Depth> {
   claim never panics
   claim result.sum() == @depth()
   claim result.size == @step_count
+  claim @rain.is_repeated_by(result, @storm.output_step, @delays[area])
+
+  // If its step is kept and it's delayed by whole steps, each step's rain is only moved.
+  claim every skipped in 0..@step_count {
+    if @storm.output_step == @rain.step and @delays[area] == skipped * @rain.step * 60 {
+      every at in 0..@rain.totals.size - 1 {
+        result.get(skipped + at) == @rain.totals[at + 1] - @rain.totals[at]
+      }
+    }
+  }
+
   claim every at, depth in result {
     length = @storm.output_step * 60
     has_not_arrived = (at + 1) * length <= @delays[area]
@@ -89,5 +117,6 @@ pub fn Plan.series(self, area: Size) -> List<Depth> {
     if has_not_arrived or has_passed { depth == 0 }
   }
 
+  proof @rain.is_exact_between_steps()
   @rain.series(@delays[area], @storm.output_step, @step_count)
 }

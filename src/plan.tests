@@ -1,3 +1,4 @@
+import ./samples
 import ./table_file
 
 const west_and_east: List<Position> = [
@@ -42,4 +43,56 @@ test "a storm may be on the table's edge, but not beyond it" {
 
 test "a storm is a whole number of steps" {
   expect plan_of(Storm { ..still_storm(), step: each(15, 80) }) fails :uneven_step
+}
+
+type Step = Int where 1 <= it <= 15
+type Count = Int where 5 <= it <= 12
+type Offset = Int where 0 <= it <= 5000
+
+// The city's 20-year storm, going east at a meter a second.
+fn city_plan(count: Count, step: Minutes, output_step: Minutes, easts: [Offset]) -> Plan {
+  motion = Motion { from: 270, speed: 3.6 }
+  storm = Storm { name: "a", minutes: count * step, years: 20, step, peak: 35, output_step, motion }
+  positions = easts.map(east => Position { east: F64(east), north: 0 })
+  Plan(storm, table_file.parse(samples.city_csv), positions)
+}
+
+test "every area gets the designed storm, later by its own delay" (
+  count: Count,
+  step: Step,
+  output_step: Step,
+  easts: [Offset; 4],
+) {
+  curve = Curve.of(table_file.parse(samples.city_csv), 20) else panic("that's inside the table")
+  shape = hyetograph.design(curve, count * step, step, 35)
+  plan = city_plan(count, step, output_step, easts)
+  (first, last) = (easts.min() else never, easts.max() else never)
+  for area, east in easts {
+    // Each second's rain is counted in parts, of which `parts` make a hundredth of a millimeter.
+    parts = step * 60
+    var poured = List.filled(east - first, 0)
+    for depth in shape { poured.grow_by(parts, depth) }
+    poured.grow_by(last - east, 0)
+
+    series = plan.series(area)
+    var exact = 0, steps = 0
+    for seconds in poured.chunks(output_step * 60) {
+      exact += seconds.sum()
+      steps += 1
+      expect 2 * (series[..steps].sum() * parts - exact).abs() <= parts
+    }
+
+    expect series.size == steps
+  }
+}
+
+// README.md gives this advice.
+test "an output step of half the storm's keeps the peak, whatever the delay" (
+  count: Count,
+  output_step: Step,
+  east: Offset,
+) {
+  designed = city_plan(count, 2 * output_step, 2 * output_step, [0]).series(0).max() else never
+  delayed = city_plan(count, 2 * output_step, output_step, [0, east]).series(1).max() else never
+  expect (2 * delayed - designed).abs() <= 2
 }
