@@ -41,6 +41,7 @@ pub spec fn never_falls(grid: Grid) -> Bool {
 pub fn Table.new(take grid: Grid) -> Table {
   claim fails == not never_falls(old grid)
   claim if succeeds { result.grid == old grid }
+  claim if fails Inverted { inversions } { are_the_faults(old grid, inversions) }
 
   inversions = find_inversions(grid)
   if not inversions.is_empty() { fail Inverted { inversions } }
@@ -53,34 +54,74 @@ fn Grid.cell(self, row: Size, column: Size) -> Cell {
   Cell { minutes: @rows[row].minutes, years: @years[column], total: @rows[row].totals[column] }
 }
 
-spec fn is_in(grid: Grid, cell: Cell) -> Bool {
-  any row in 0..grid.rows.size {
-    any column in 0..grid.years.size {
-      grid.rows[row].minutes == cell.minutes
-        and grid.years[column] == cell.years
-        and grid.rows[row].totals[column] == cell.total
-    }
-  }
+spec fn is_at(grid: Grid, cell: Cell, row: Int, column: Int) -> Bool {
+  0 <= row < grid.rows.size
+    and 0 <= column < grid.years.size
+    and grid.rows[row].minutes == cell.minutes
+    and grid.years[column] == cell.years
+    and grid.rows[row].totals[column] == cell.total
 }
 
-// Both cells are the table's own, and they really do break the rule.
+// The cells are neighbors in the table, and they really do break the rule.
 spec fn is_at_fault(grid: Grid, pair: Inversion) -> Bool {
-  is_in(grid, pair.milder)
-    and is_in(grid, pair.harsher)
-    and pair.milder.minutes <= pair.harsher.minutes
+  pair.milder.minutes <= pair.harsher.minutes
     and pair.milder.years <= pair.harsher.years
     and pair.harsher.total < pair.milder.total
+    and any row in 0..grid.rows.size {
+      any column in 0..grid.years.size {
+        is_at(grid, pair.harsher, row, column)
+          and (is_at(grid, pair.milder, row - 1, column)
+            or is_at(grid, pair.milder, row, column - 1))
+      }
+    }
+}
+
+// If this cell has less rain than the one above it or the one to its left, each such pair is
+// listed.
+spec fn is_covered(grid: Grid, pairs: [Inversion], row: Int, column: Int) -> Bool {
+  require 0 <= row < grid.rows.size, 0 <= column < grid.years.size
+
+  total = grid.rows[row].totals[column]
+  (if row > 0 and total < grid.rows[row - 1].totals[column] {
+    any pair in pairs {
+      is_at(grid, pair.harsher, row, column) and is_at(grid, pair.milder, row - 1, column)
+    }
+  })
+    and (if column > 0 and total < grid.rows[row].totals[column - 1] {
+      any pair in pairs {
+        is_at(grid, pair.harsher, row, column) and is_at(grid, pair.milder, row, column - 1)
+      }
+    })
+}
+
+// Every pair of neighbors that's out of order is listed, and nothing else is.
+pub spec fn are_the_faults(grid: Grid, pairs: [Inversion]) -> Bool {
+  (every pair in pairs { is_at_fault(grid, pair) }) and every row in 0..grid.rows.size {
+    every column in 0..grid.years.size { is_covered(grid, pairs, row, column) }
+  }
 }
 
 // Only neighbors are compared, so that one mistyped cell is reported once or twice, and not against
 // half of the table.
 fn find_inversions(grid: Grid) -> List<Inversion> {
   claim result.is_empty() == never_falls(grid)
-  claim every pair in result { is_at_fault(grid, pair) }
+  claim are_the_faults(grid, result)
 
   var found = List<Inversion>()
   for row in 0..grid.rows.size {
+    invariant every pair in found { is_at_fault(grid, pair) }
+    invariant every above in 0..row {
+      every column in 0..grid.years.size { is_covered(grid, found, above, column) }
+    }
+
     for column in 0..grid.years.size {
+      invariant every pair in found { is_at_fault(grid, pair) }
+      invariant every above in 0..row {
+        every other in 0..grid.years.size { is_covered(grid, found, above, other) }
+      }
+
+      invariant every left in 0..column { is_covered(grid, found, row, left) }
+
       harsher = grid.cell(row, column)
       if column > 0 {
         milder = grid.cell(row, column - 1)

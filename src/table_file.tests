@@ -1,3 +1,6 @@
+import random
+import ./samples { Gains }
+
 fn problems(text: Str) -> List<Text> {
   _ = parse(text) catch refused { return refused.problems }
   []
@@ -37,3 +40,56 @@ expect problems("hours,2\n5,1\n")
 
 expect problems("minutes\n5\n").size == 1
 expect problems("minutes,0\n5,1\n")[0].starts_with("cell B1: expected a return period")
+
+type Small = Int where 1 <= it <= 4  // With so few depths, there are many ties and many faults.
+
+test "every pair of neighbors that's out of order is named once, however the file is shuffled" (
+  depths: [[Small; 4]; 4],
+  seed: u32,
+) {
+  // The file's rows and columns hold these ranks. Rank 0 is for 10 minutes, or for 1 year.
+  var rng = random.new(seed), rows = [0, 1, 2, 3], columns = [0, 1, 2, 3]
+  rng.shuffle(edit rows)
+  rng.shuffle(edit columns)
+  var text = "minutes,{columns.map(column => "{column + 1}").join(",")}\n"
+  var cells = Map<(Int, Int), Text>()
+  for line, row in rows {
+    text.add("{10 * (row + 1)},{columns.map(column => "{depths[row][column]}").join(",")}\n")
+    for place, column in columns {
+      storm = "{10 * (row + 1)} min, {column + 1}-year: {depths[row][column]}.00 mm"
+      cells[(row, column)] = "cell {"BCDE"[place..place + 1]}{line + 2} ({storm})"
+    }
+  }
+
+  var expected = List<Text>()
+  for (row, column), cell in cells {
+    if row > 0 and depths[row][column] < depths[row - 1][column] {
+      expected.push("a longer storm brings less rain: {cell} is below {cells[(row - 1, column)]}")
+    }
+
+    if column > 0 and depths[row][column] < depths[row][column - 1] {
+      expected.push("a rarer storm brings less rain: {cell} is below {cells[(row, column - 1)]}")
+    }
+  }
+
+  expect problems(text).sorted() == expected.sorted()
+}
+
+test "a table that's in order is read cell for cell, however the file is shuffled" (
+  gains: Gains,
+  seed: u32,
+) {
+  grid = samples.table_of(gains).grid
+  var rng = random.new(seed), rows = copy grid.rows
+  var columns = List.filled_by(grid.years.size, column => column)
+  rng.shuffle(edit rows)
+  rng.shuffle(edit columns)
+  var text = "minutes,{columns.map(column => "{grid.years[column]}").join(",")}\n"
+  for row in rows {
+    cells =
+      columns.map(column => "{row.totals[column] / 100}.{(row.totals[column] % 100).zero_pad(2)}")
+    text.add("{row.minutes},{cells.join(",")}\n")
+  }
+
+  expect parse(text).grid == grid
+}
