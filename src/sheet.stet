@@ -7,7 +7,7 @@ pub data Refusal { problems: List<Text> }
 
 pub data Row { number: Size, cells: List<Text> }
 
-// There's at least one row below the header, and no row is wider than the header.
+// There's at least one row below the header.
 pub type Sheet { pub readonly header: Row, pub readonly rows: List<Row> }
 
 pub data Cell { row: Size, column: Size, text: Text }
@@ -21,10 +21,6 @@ pub fn Sheet.parse(text: Str) -> Sheet {
   }
 
   header = rows.remove(0)
-  if rows.first_where(row => row.cells.size > header.cells.size) is some(wide) {
-    fail wide.cell(wide.cells.size - 1).refusal("this column has no heading")
-  }
-
   Sheet { header, rows }
 }
 
@@ -58,8 +54,15 @@ pub fn Sheet.find_column(self, heading: Str) -> Size? {
 
 // Converts every row, or fails with the problems of all the rows that have any.
 pub fn Sheet.read_rows<T: Owned>(self, convert: fn(Row) -> T fails Refusal) -> List<T> {
+  claim if succeeds { result.size == @rows.size }
+
   var values = List<T>(), problems = List<Text>()
   for row in @rows {
+    if row.cells.size > @header.cells.size {
+      problems.append(row.cell(row.cells.size - 1).refusal("this column has no heading").problems)
+      continue
+    }
+
     value = convert(row) catch refused {
       problems.append(refused.problems)
       continue

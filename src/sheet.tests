@@ -11,7 +11,7 @@ test "a spreadsheet's padding is ignored, and rows keep their numbers" {
 }
 
 test "a decimal comma doesn't pass as two numbers" {
-  expect Sheet.parse("a,b\n1,2,5\n") fails Refusal {
+  expect Sheet.parse("a,b\n1,2,5\n").read_rows(row => row.number) fails Refusal {
     problems: ["cell C2: this column has no heading"],
   }
 }
@@ -29,4 +29,15 @@ test "every bad row is reported" {
       `cell A4: expected whole minutes, from 1 to 527040, but found "2.5"`,
     ],
   }
+}
+
+test "a row that's too wide doesn't hide the other bad rows" {
+  expect Sheet.parse("minutes\n2,5\n0\n5\n7,5\n")
+    .read_rows(row => row.cell(0).minutes()) fails Refusal {
+      problems: [
+        "cell B2: this column has no heading",
+        `cell A3: expected whole minutes, from 1 to 527040, but found "0"`,
+        "cell B5: this column has no heading",
+      ],
+    }
 }
