@@ -12,6 +12,13 @@ import ./storms
 import ./table_file
 import ./units
 
+// All that's written goes into one new folder, by a save that may not replace what's there.
+claim never uses files except [io.read_text, file_trees.save_tree_with, TreeWriter.add_file]
+
+claim before file_trees.save_tree_with(_, options, _) {
+  not options.replace_target and not file_trees.save_tree_with called
+}
+
 // Builds design storms from a rainfall table, and writes a rain series for each drainage area.
 data Options {
   // CSV of total mm: "minutes" down the side, and return periods across the top

@@ -1,5 +1,8 @@
 // These tests run the real main on a simulated machine.
 import server/scenarios { CommandResult, read_file, run_command, write_file }
+import ./curve { Curve }
+import ./hyetograph
+import ./samples
 
 const rainfall_csv = "minutes,2,10\n10,10,16\n20,14,22\n30,16,25\n40,17,27\n"
 const areas_csv = "name,east_m,north_m\nWest,0,0\nEast End,9000,0\n"
@@ -123,6 +126,23 @@ test "a missing input exits with 2" with scenarios {
   })
 }
 
+test "a wrong option exits with 2" with scenarios {
+  with_inputs(() => {
+    expect run_command("{command} {each("--out other", "--force")}").exit_code == 2
+    expect read_file("rain/runs.csv") is none
+  })
+}
+
+test "an unclosed quote is refused" with scenarios {
+  with_inputs(() => {
+    write_file("areas.csv", "{areas_csv}\"North,0,5\nSouth,0,-5\n")
+    expect run_command(command) == CommandResult {
+      exit_code: 1,
+      stderr: "designstorm: areas.csv: a quote isn't closed, on line 4\n",
+    }
+  })
+}
+
 test "an earlier run's files are never overwritten" with scenarios {
   with_inputs(() => {
     expect run_command(command).exit_code == 0
@@ -202,6 +222,95 @@ test "whatever the storm, its files keep the rules" (
       expect depths[..delay / length].sum() == 0
       expect depths[(delay + minutes * 60).ceil_div(length)..].sum() == 0
     }
+  })
+}
+
+type Count = Int where 5 <= it <= 12
+
+data Wanted {
+  count: Count,
+  step: SmallStep,
+  output_step: SmallStep,
+  peak: Whole,
+  years: Period,
+  is_northbound: Bool,
+}
+
+type Period = Int where 2 <= it <= 100
+type Near = Int where 0 <= it <= 3000
+
+// Pours the storm a second at a time after the delay, and reads the gauge after each step.
+fn gauged(
+  shape: [units.Depth],
+  step: Int,
+  delay: Int,
+  padding: Int,
+  output_step: Int,
+) -> List<Int> {
+  parts = step * 60  // This many make a hundredth of a millimeter.
+  var poured = List.filled(delay, 0)
+  for depth in shape { poured.grow_by(parts, depth) }
+  poured.grow_by(padding, 0)
+
+  var depths = List<Int>(), exact = 0
+  for seconds in poured.chunks(output_step * 60) {
+    exact += seconds.sum()
+    depths.push((exact + parts / 2) / parts - depths.sum())
+  }
+
+  depths
+}
+
+fn two_places(hundredths: Int) -> Text { "{hundredths / 100}.{(hundredths % 100).zero_pad(2)}" }
+
+fn per_hour(depth: Int, minutes: Int) -> Text {
+  two_places((120 * depth + minutes) / (2 * minutes))
+}
+
+// The model starts from the designed shape, which has claims and tests of its own.
+test "each storm's series in each area, and the run list, are the same as a model's" (
+  wanted: [Wanted; 2],
+  places: [(Near, Near); 3],
+) with scenarios {
+  var areas_text = "name,east_m,north_m\n", storms_text = "{storms_header}\n"
+  for at, (east, north) in places { areas_text.add("a{at},{east},{north}\n") }
+
+  var files = Map<Text, Text>(), runs = ""
+  for number, storm in wanted {
+    Wanted { count, step, output_step, peak, years, is_northbound } = storm
+    (minutes, from) = (count * step, if is_northbound { 180 } else { 270 })
+    storms_text.add("s{number},{minutes},{years},{peak},{step},{output_step},{from},3.6\n")
+
+    curve = Curve.of(table_file.parse(samples.city_csv), units.Years(years))
+      else panic("that's inside the table")
+    shape = hyetograph.design(curve, minutes, step, hyetograph.Percent(peak))
+    along = places.map(((east, north)) => if is_northbound { north } else { east })
+    (first, last) = (along.min() else never, along.max() else never)
+    for at, meters in along {
+      depths = gauged(shape, step, meters - first, last - meters, output_step)
+      var text = "start_min,end_min,depth_mm,intensity_mm_h\n", heaviest = 0
+      for row, depth in depths {
+        text.add(
+          "{row * output_step},{(row + 1) * output_step},{two_places(depth)},{per_hour(depth, output_step)}\n"
+        )
+        if depth > depths[heaviest] { heaviest = row }
+      }
+
+      name = "s{number}/a{at}"
+      files["series/{name}.csv"] = text
+      runs.add("s{number},a{at},{minutes},{years},{two_places(shape.sum())},{meters - first},")
+      runs.add("{output_step},{depths.size},{heaviest * output_step},")
+      runs.add("{per_hour(depths[heaviest], output_step)},series/{name}.csv,charts/{name}.svg\n")
+    }
+  }
+
+  with_inputs(() => {
+    write_file("rainfall.csv", samples.city_csv)
+    write_file("areas.csv", areas_text)
+    write_file("storms.csv", storms_text)
+    expect run_command(command).exit_code == 0
+    for path, text in files { expect read_file("rain/{path}") == text }
+    expect (read_file("rain/runs.csv") else "").cut('\n').1 == runs
   })
 }
 

@@ -15,10 +15,16 @@ for folder in new slash/ empty; do
   grep -qx '0,10,16.00,96.00' "$folder/series/burst/Östra Å.csv"
 done
 
-for folder in new . missing/new; do
+mkdir elsewhere hidden
+ln -s elsewhere link
+echo mine > hidden/.notes
+for folder in new . missing/new link link/ hidden; do
   code=0
   build_into "$folder" || code=$?
   [ "$code" = 3 ]
 done
+
+[ -z "$(ls -A elsewhere)" ]
+[ "$(ls -A hidden)" = .notes ]
 
 "$PROGRAM" --help | grep -q usage
