@@ -129,3 +129,10 @@ test "one wet step in a long series is drawn at its full height" {
     .text()
     .contains("\"M300 100V0H301V100Z\"")
 }
+
+test "a time axis in hours has each mark at its own time" {
+  parts =
+    time_axis(Frame { left: 0, top: 0, width: 960, height: 100 }, 480).map(part => part.text())
+  expect parts.has(label(120, 118, :middle, "1").text())
+  expect parts.has(label(960, 118, :middle, "8").text())
+}

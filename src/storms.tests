@@ -24,6 +24,12 @@ test "every column is read" {
   }
 }
 
+test "columns may come in any order and case, and others are ignored" {
+  shuffled = "Notes,SPEED_KMH,from_degrees,output_step_min,Peak_Percent,Years,Step_Min,minutes,name"
+  expect parse_storms("{shuffled}\nn/a,36,270,4,37.5,2.5,10,30,squall\n")[0].storm
+    == parse_storms("{header}\nsquall,30,2.5,37.5,10,4,270,36\n")[0].storm
+}
+
 test "with blanks, a storm keeps its step and doesn't move" {
   storm = parse_storms("{header}\nstill,30,2,50,10,,,\n")[0].storm
   expect storm.output_step == 10 and storm.motion is none
