@@ -81,7 +81,6 @@ fn blocks(curve: Curve, count: Minutes, step: Minutes) -> List<Depth> {
   var depths = List<Depth>(), fallen: Depth = 0
   for done in 0..count {
     invariant depths.size == done and depths.sum() == fallen and fallen <= total
-    invariant done == 0 or fallen >= min(curve.depth(done * step), total)
     invariant every width in 1..=done {
       depths[..width].sum() >= min(curve.depth(width * step), total)
     }
@@ -96,7 +95,6 @@ fn blocks(curve: Curve, count: Minutes, step: Minutes) -> List<Depth> {
       }
     }
 
-    invariant if is_in_order { done == 0 or fallen == curve.depth(done * step) }
     invariant if is_in_order {
       every width in 1..=done { depths[..width].sum() == curve.depth(width * step) }
     }
@@ -139,6 +137,7 @@ fn arrange(blocks: [Depth], peak: Size) -> List<Depth> {
       if first <= at <= last { depth >= ranked[rank - 1] } else { depth == 0 }
     }
 
+    // The steps so far are the heaviest blocks, and they already have the storm's shape.
     invariant depths.sum() == ranked[..rank].sum() and peaks_at(depths, peak)
     invariant is_permutation(depths[first..last + 1], ranked[..rank])
 

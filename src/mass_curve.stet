@@ -110,7 +110,6 @@ pub fn MassCurve.series(self, delay: Delay, step: Minutes, count: StepCount) -> 
   for at in 0..count {
     invariant depths.size == at and depths.sum() == fallen
     invariant fallen == @fallen_by(at * step * 60 - delay)
-    invariant every done in 0..=at { depths[..done].sum() == @fallen_by(done * step * 60 - delay) }
 
     proof rain_only_adds_up(self, at * step * 60 - delay, (at + 1) * step * 60 - delay)
     reached = @fallen_by((at + 1) * step * 60 - delay)

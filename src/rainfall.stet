@@ -109,11 +109,6 @@ fn find_inversions(grid: Grid) -> List<Inversion> {
 
   var found = List<Inversion>()
   for row in 0..grid.rows.size {
-    invariant every pair in found { is_at_fault(grid, pair) }
-    invariant every above in 0..row {
-      every column in 0..grid.years.size { is_covered(grid, found, above, column) }
-    }
-
     for column in 0..grid.years.size {
       invariant every pair in found { is_at_fault(grid, pair) }
       invariant every above in 0..row {

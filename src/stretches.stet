@@ -56,17 +56,6 @@ spec fn wettest_start(depths: [Depth], peak: Int, width: Int) -> Int {
   if before > after { start - 1 } else { start }
 }
 
-proof fn falls_away_from_peak(depths: [Depth], peak: Int) {
-  require 0 <= peak < depths.size, peaks_at(depths, peak)
-  claim every i in 0..=peak {
-    every j in i..=peak { depths[i] <= depths[j] }
-  }
-
-  claim every i in peak..depths.size {
-    every j in i..depths.size { depths[i] >= depths[j] }
-  }
-}
-
 proof fn wettest_has_heaviest_steps(depths: [Depth], peak: Int, width: Int) {
   require 0 <= peak < depths.size, 1 <= width <= depths.size, peaks_at(depths, peak)
   decreases width
@@ -78,7 +67,6 @@ proof fn wettest_has_heaviest_steps(depths: [Depth], peak: Int, width: Int) {
     if start <= at < start + width { depth >= level } else { depth <= level }
   }
 
-  falls_away_from_peak(depths, peak)
   if width > 1 { wettest_has_heaviest_steps(depths, peak, width - 1) }
 }
 
@@ -88,14 +76,14 @@ pub proof fn arranging_loses_no_stretch(depths: [Depth], blocks: [Depth], peak: 
   require 1 <= width <= blocks.size
   claim wettest_at_least(depths, width, blocks[..width].sum())
 
-  permutation_size(depths, blocks)
   wettest_has_heaviest_steps(depths, peak, width)
   start = wettest_start(depths, peak, width)
   level = min(depths[start], depths[start + width - 1])
   heaviest_stretch_has_all_rain_above(depths, start, start + width, level)
   stretch_is_within_rain_above(blocks, 0, width, level)
+
+  // Both lists have the same rain above that level, and the wettest stretch has all of it.
   permutation_sum(depths, blocks, depth => max(depth - level, 0))
-  prove depths[start..start + width].sum() >= blocks[..width].sum()
 }
 
 // If the first blocks are the heaviest, no stretch has more than they do, however they're arranged.
@@ -105,10 +93,11 @@ pub proof fn arranging_adds_no_stretch(depths: [Depth], blocks: [Depth], width: 
 
   lightest = blocks[..width].min() else 0
   level = lightest + slack
+
+  // Both lists have the same rain above that level, and it all comes from the first blocks.
   permutation_sum(depths, blocks, depth => max(depth - level, 0))
   prove rain_above(blocks[width..], level) == 0
   prove rain_above(blocks[..width], level) <= blocks[..width].sum() - width * lightest
-  prove rain_above(blocks, level) <= blocks[..width].sum() - width * lightest
   prove every start in 0..=depths.size - width {
     depths[start..start + width].sum() <= blocks[..width].sum() + width * slack
   } by {
