@@ -26,9 +26,10 @@ SPEC.md leaves these open. Each has the answer that the program gives today.
 4. A storm's depth comes from my table: the cell itself if there is one, and otherwise a value
    between its neighbors. It's never a guess from beyond the table's edge.
 5. A storm is built with its heaviest step at the peak that I chose, and the rain builds up to it
-   and dies away after.
-6. No area gets rain before the storm reaches it or after it has passed, and all of a storm's series
-   share one clock.
+   and dies away after. As it's built, its wettest stretch of each length has at least my table's
+   depth for that length.
+6. Every area gets the same storm, later by its own delay. It has no rain before the storm reaches
+   it or after it has passed, and all of a storm's series share one clock.
 7. I get a whole set of files or none, and nothing of mine is overwritten.
 
 ## Other rules
@@ -52,6 +53,8 @@ SPEC.md leaves these open. Each has the answer that the program gives today.
   a dot, and has at most 240 bytes. Names that differ only in case count as the same.
 - Headings may be in any case and order. Other columns of the areas and storms are ignored, as are
   blank rows and spaces around a cell.
+- A row with a cell to the right of the last heading is refused, since that's how a decimal comma
+  looks.
 - The first input file with a mistake stops the run. Each of its bad rows is reported once.
 - The folder above the output has to exist, and the output can't be a link or `.`.
 - An overview shows at most 20 areas, spread from the first reached to the last. In a chart of more

@@ -68,21 +68,41 @@ the squall peaks at 128 mm/h at Harbor but 97 mm/h at Airport. To keep the peak,
 step at most half of `step_min`, as the cloudburst does.
 
 ## What's proved, and what's tested
-Proved, for every input:
-- A table is refused exactly when some longer or rarer storm in it brings less rain, and each pair
-  of cells that's picked out really breaks that rule.
-- A storm that's in the table gets that cell's depth, and one beyond the table is refused.
-- Every series adds up to its storm's depth exactly, whatever the delay and the time step. Delaying
-  a storm or changing its step never makes a depth negative.
-- Before it's delayed or its step is changed, a storm's rain builds up to the chosen peak step and
-  dies away after it.
+The proofs about rain start once the inputs have been read, and stop before the series become text.
+
+**Proved, for every input:**
+- A table is refused exactly when some longer or rarer storm in it brings less rain. The refusal
+  lists every pair of neighboring cells that's out of order, and no others.
+- A storm that's in the table gets that cell's depth, and one beyond the table is refused. Between
+  two columns, it's blended from those two alone.
+- Every series adds up to its storm's depth exactly, whatever the delay and the time step.
+- Rain is never negative, however the logarithms round.
+- As it's built, before any delay or change of step:
+  - A storm's rain builds up to the chosen peak step and dies away after it.
+  - For each of the table's durations that's a whole number of steps and fits in the storm, the
+    wettest stretch of that length has at least the table's depth at the storm's rarity.
+  - That stretch has exactly that depth, unless some step beyond that duration adds more than one
+    within it. If it adds up to 0.01 mm more, as rounding can cause, the stretch has at most 0.01 mm
+    a step too much, and so on in proportion.
+- Every area gets that storm, later by its own delay: at the end of each output step, its total so
+  far is the storm's, to the nearest hundredth. If the step is kept and the delay is a whole number
+  of steps, the depths are the same ones. A storm that doesn't move has no delays.
 - An area is dry in every step that ends by its delay, or begins after the storm has passed. All of
-  a storm's series have the same number of steps.
+  a storm's series have the same number of steps, which is the fewest that hold the last area's
+  rain.
+- Files are written only by a single save of a folder, which isn't allowed to replace one.
 
-Checked on every run, because they rest on floating-point logarithms: a storm between two rows or
-columns gets a depth between theirs, and no step is negative as the storm is first broken up. If a
-check failed, the program would stop and leave no output folder.
+**Checked on every run,** because it rests on floating-point logarithms: a storm between two rows or
+columns gets a depth between theirs. If that check failed, the program would stop and leave no
+output folder.
 
-Only tested: the interpolated values themselves, which side of the peak each step goes to, working
-out delays from positions, reading the inputs and naming their cells, writing the series and the run
-list as text, the charts, and that the folder appears whole or not at all and overwrites nothing.
+**Only tested:**
+- The interpolated values themselves, against a model and against figures worked out separately, on
+  tables of 9 rows and 6 columns.
+- That those values never fall from one minute to the next. If one did, the storm would get a dry
+  step there and keep its total.
+- That the wettest stretch has the interpolated depth for lengths between the table's rows, and that
+  a natural table like the example's stays within 0.01 mm a step.
+- Which side of the peak each step goes to, and working out delays from positions.
+- Reading the inputs and naming their cells, the text of the series and run list, and the charts.
+- That the save makes the folder appear whole or not at all, and overwrites nothing.
