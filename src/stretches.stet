@@ -88,7 +88,8 @@ pub proof fn arranging_loses_no_stretch(depths: [Depth], blocks: [Depth], peak: 
 
 // If the first blocks are the heaviest, no stretch has more than they do, however they're arranged.
 pub proof fn arranging_adds_no_stretch(depths: [Depth], blocks: [Depth], width: Int, slack: Int) {
-  require is_permutation(depths, blocks), width >= 1, slack >= 0, eases_after(blocks, width, slack)
+  require is_permutation(depths, blocks), 1 <= width <= units.minutes_in_year
+  require slack >= 0, eases_after(blocks, width, slack)
   claim wettest_at_most(depths, width, blocks[..width].sum() + width * slack)
 
   lightest = blocks[..width].min() else 0
