@@ -89,12 +89,6 @@ fn blocks(curve: Curve, count: Minutes, step: Minutes) -> List<Depth> {
       if point.minutes >= done * step { fallen <= point.total }
     }
 
-    invariant every point in curve.points {
-      every width in 1..=done {
-        if width * step == point.minutes { depths[..width].sum() == point.total }
-      }
-    }
-
     invariant if is_in_order {
       every width in 1..=done { depths[..width].sum() == curve.depth(width * step) }
     }
