@@ -62,3 +62,8 @@ expect problems("a,30,2,50,0")[0].starts_with("cell E2: expected whole minutes")
 expect problems("a,30,2,50,10,0")[0].starts_with("cell F2: expected whole minutes")
 expect problems("a,30,2,50,10,,361,20")[0].starts_with("cell G2: expected degrees")
 expect problems("a,30,2,50,10,,90,0")[0].starts_with("cell H2: expected a speed above 0")
+
+test "a decimal comma is refused when the row's last cells are blank" {
+  // This would pass for a 2-year storm with its peak at 5%, built in one step of 30 minutes.
+  expect problems("a,30,2,5,30,10,,,") == ["cell I2: this row has more commas than the headings do"]
+}
