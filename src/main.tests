@@ -337,3 +337,32 @@ test "a damaged input is used or refused, and never causes a crash" (
     expect outcome.stderr.is_empty() == has_output
   })
 }
+
+type Padding = Int where 0 <= it <= 3
+
+// Each of these ends in cells that are blank, and a spreadsheet may save more.
+table Sparse | path: Str      | header: Str                 | row: Str {
+  rainfall   | "rainfall.csv" | "minutes,10"                | "40,27.5"
+  areas      | "areas.csv"    | "name,east_m,north_m,notes" | "Pond 2.1,12.5,300.25,"
+  storms     | "storms.csv"   | storms_header               | "still,40,10,37.10,10,,,"
+}
+
+// A comma shifts the cells after it under the wrong headings, where they may still look right.
+test "a row with a stray comma anywhere is refused, however many blank cells follow" (
+  input: Sparse,
+  padding: Padding,
+  position: u8,
+) with scenarios {
+  blanks = ",".repeat(padding)
+  (header, row) = ("{input.header}{blanks}", "{input.row}{blanks}")
+  at = Int(position) % (row.size + 1)
+  with_inputs(() => {
+    write_file(input.path, "{header}\n{row[..at]},{row[at..].trim_prefix(".")}\n")
+    outcome = run_command(command)
+    expect outcome.exit_code == 1 and outcome.stderr.starts_with("designstorm: {input.path}: cell ")
+    expect read_file("rain/runs.csv") is none
+
+    write_file(input.path, "{header}\n{row}\n")
+    expect run_command(command).exit_code == 0
+  })
+}
