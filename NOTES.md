@@ -53,8 +53,8 @@ SPEC.md leaves these open. Each has the answer that the program gives today.
   a dot, and has at most 240 bytes. Names that differ only in case count as the same.
 - Headings may be in any case and order. Other columns of the areas and storms are ignored, as are
   blank rows and spaces around a cell.
-- A row with a cell to the right of the last heading is refused, since that's how a decimal comma
-  looks.
+- A row with text to the right of the last heading, or with more commas than the headings' row, is
+  refused, since that's how a decimal comma looks.
 - The first input file with a mistake stops the run. Each of its bad rows is reported once.
 - The folder above the output has to exist, and the output can't be a link or `.`.
 - An overview shows at most 20 areas, spread from the first reached to the last. In a chart of more

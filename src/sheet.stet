@@ -5,7 +5,8 @@ import ./units { Minutes, TwoPlaces, Years }
 // What's wrong with an input file, with a line for each problem.
 pub data Refusal { problems: List<Text> }
 
-pub data Row { number: Size, cells: List<Text> }
+// `cells` leaves out any blank ones at the end, and `width` counts them too.
+pub data Row { number: Size, cells: List<Text>, width: Size }
 
 // There's at least one row below the header.
 pub type Sheet { pub readonly header: Row, pub readonly rows: List<Row> }
@@ -31,7 +32,7 @@ fn filled_rows(text: Str) -> List<Row> {
     var cells = reader.row.map(cell => Text(cell.trim()))
     last = cells.find_last_where(cell => not cell.is_empty()) else continue
     cells.truncate(last + 1)
-    rows.push(Row { number: reader.row_number, cells })
+    rows.push(Row { number: reader.row_number, cells, width: reader.row.size })
   }
 
   rows
@@ -58,8 +59,8 @@ pub fn Sheet.read_rows<T: Owned>(self, convert: fn(Row) -> T fails Refusal) -> L
 
   var values = List<T>(), problems = List<Text>()
   for row in @rows {
-    if row.cells.size > @header.cells.size {
-      problems.append(row.cell(row.cells.size - 1).refusal("this column has no heading").problems)
+    if @overhang(row) is some(refused) {
+      problems.append(refused.problems)
       continue
     }
 
@@ -73,6 +74,20 @@ pub fn Sheet.read_rows<T: Owned>(self, convert: fn(Row) -> T fails Refusal) -> L
 
   if not problems.is_empty() { fail Refusal { problems } }
   values
+}
+
+// A decimal comma pushes the cells after it one column to the right. If the last of them is blank,
+// only the row's width shows it.
+fn Sheet.overhang(self, row: Row) -> Refusal? {
+  if row.cells.size > @header.cells.size {
+    return row.cell(row.cells.size - 1).refusal("this column has no heading")
+  }
+
+  if row.width > @header.width {
+    return row.cell(row.width - 1).refusal("this row has more commas than the headings do")
+  }
+
+  none
 }
 
 // A cell beyond the end of the row is empty.

@@ -5,8 +5,8 @@ expect address(9, 702) == "AAA9"
 
 test "a spreadsheet's padding is ignored, and rows keep their numbers" {
   sheet = Sheet.parse("\u{feff}a, b ,,\r\n,,,\r\n\r\n1,,,\r\n")
-  expect sheet.header == Row { number: 1, cells: ["a", "b"] }
-  expect sheet.rows == [Row { number: 4, cells: ["1"] }]
+  expect sheet.header == Row { number: 1, cells: ["a", "b"], width: 4 }
+  expect sheet.rows == [Row { number: 4, cells: ["1"], width: 4 }]
   expect sheet.rows[0].cell(1).text == ""
 }
 
