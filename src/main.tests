@@ -167,6 +167,22 @@ test "whatever fails, there's a whole set of files or none" with scenarios {
   with_inputs(() => scenarios.check_all_or_nothing(command))
 }
 
+// Everything in the working folder, hidden or not.
+fn names_on_disk() -> List<Text> {
+  scenarios.main_host().run_function(() => io.list_names(".").map(name => Text(name)))
+}
+
+test "Ctrl-C leaves no unfinished series behind" with scenarios {
+  with_inputs(() => {
+    before = names_on_disk()
+    process = scenarios.start_command(command)
+    scenarios.wait(30ms)
+    process.signal(:int)
+    expect process.wait_for_exit(1m) == 130
+    expect names_on_disk() == before
+  })
+}
+
 test "two runs into one folder don't mix their files" with scenarios {
   with_inputs(() => {
     write_file("other.csv", storms_csv.replace("40,10", "30,2"))
