@@ -1,4 +1,5 @@
 // These tests run the real main on a simulated machine.
+import unix
 import server/scenarios { CommandResult, read_file, run_command, write_file }
 import ./curve { Curve }
 import ./hyetograph
@@ -172,6 +173,17 @@ fn names_on_disk() -> List<Text> {
   scenarios.main_host().run_function(() => io.list_names(".").map(name => Text(name)))
 }
 
+fn files_in(folder: Str) -> Map<Text, List<u8>> {
+  scenarios.main_host().edit_disk(disk => {
+    var files = Map<Text, List<u8>>()
+    for path, bytes in disk.files {
+      if path.strip_prefix("{folder}/") is some(name) { files[name] = bytes }
+    }
+
+    files
+  })
+}
+
 test "Ctrl-C leaves no unfinished series behind" with scenarios {
   with_inputs(() => {
     before = names_on_disk()
@@ -180,6 +192,38 @@ test "Ctrl-C leaves no unfinished series behind" with scenarios {
     process.signal(:int)
     expect process.wait_for_exit(1m) == 130
     expect names_on_disk() == before
+  })
+}
+
+type Stop = int | term | hup
+type Milliseconds = Int where 0 <= it <= 100  // A run takes about 70 on the simulated machine.
+
+test "a run that's asked to stop at any moment leaves a whole set of files, or no trace" (
+  stop: Stop,
+  after: Milliseconds,
+) with scenarios {
+  (signal, code): (unix.SignalKind, Int) = match stop {
+    :int => (:int, 130)
+    :term => (:term, 143)
+    :hup => (:hup, 129)
+  }
+
+  with_inputs(() => {
+    expect run_command(command.replace("--out rain", "--out whole")).exit_code == 0
+    before = names_on_disk()
+    process = scenarios.start_command(command)
+    scenarios.wait(Duration.from_ms(after))
+    process.signal(signal)
+    exit_code = process.wait_for_exit(1m)
+    expect process.stderr() == ""
+    if names_on_disk() == before {
+      expect exit_code == code
+    } else {
+      // The signal came too late to stop the save, and perhaps after the run had ended.
+      expect exit_code == code or exit_code == 0
+      expect names_on_disk() == (before + ["rain"]).sorted()
+      expect files_in("rain").size == 6 and files_in("rain") == files_in("whole")
+    }
   })
 }
 
