@@ -57,5 +57,7 @@ SPEC.md leaves these open. Each has the answer that the program gives today.
   refused, since that's how a decimal comma looks.
 - The first input file with a mistake stops the run. Each of its bad rows is reported once.
 - The folder above the output has to exist, and the output can't be a link or `.`.
+- Ctrl-C, SIGTERM or SIGHUP removes the unfinished files. A kill, a second Ctrl-C or a power cut
+  leaves them in a hidden folder beside the output, until the next run with the same `--out`.
 - An overview shows at most 20 areas, spread from the first reached to the last. In a chart of more
   than 600 steps, each bar shows the heaviest of several.

@@ -2,6 +2,7 @@
 import cli
 import file_trees { TreeWriter }
 import io
+import sockets
 import system
 import ./areas { Area }
 import ./charts
@@ -69,6 +70,9 @@ fn save(folder: cli.File, plans: [Plan], places: [Area]) {
     options,
     (edit tree) => add_files(edit tree, plans, places),
   ) catch e {
+    // There's nothing to report after a signal, and the program ends by it.
+    if e.code == "canceled" { fail Failure { outcome: :unwritable, messages: [] } }
+
     message = if e.code == "exists" {
       "{folder.text()} already exists and isn't an empty folder. Remove it, or choose another --out"
     } else {
@@ -106,7 +110,11 @@ fn run(options: Options) {
   table = load(options.rainfall, table_file.parse)
   places = load(options.areas, areas.parse)
   plans = load(options.storms, text => storms.parse(text, table, places))
-  save(options.out, plans, places)
+
+  // A signal cancels the save, which then has a minute to remove what it has written.
+  (_, received) =
+    sockets.until_signal([:int, :term, :hup], 1m, () => save(options.out, plans, places))
+  if received is some(signal) { Signals.exit_with_signal(signal) }
 
   for plan in plans {
     Console.print(
