@@ -32,6 +32,16 @@ printf '%s\n' "$storms_header" deepest,527040,1000000,37.5,1,,270,3.6 \
 build_and_check year 4
 grep -q '^deepest,last,527040,1000000,100000.00,31622400,1,1054080,' year/runs.csv
 
+# A table has a row for every minute of a year. This takes a second or two, unless each step of
+# the storm goes through the rows.
+awk 'BEGIN { print "minutes,2"; for (i = 1; i <= 527040; i++) printf "%d,%.2f\n", i, i / 100 }' \
+  > rainfall.csv
+printf 'name,east_m,north_m\nonly,0,0\n' > areas.csv
+printf '%s\n' "$storms_header" steady,527040,2,50,1,,, > storms.csv
+started=$(date +%s)
+build_and_check rows 1
+[ $(($(date +%s) - started)) -le 30 ] || { echo "the longest table took over 30 seconds"; exit 1; }
+
 # Three storms cross a city of 1,000 areas.
 printf 'minutes,2,100\n5,7.1,15.6\n60,21.3,48.7\n1440,49.2,106.4\n' > rainfall.csv
 awk 'BEGIN {
