@@ -105,7 +105,7 @@ pub fn Curve.depth(self, minutes: Minutes) -> Depth {
       and (if point.minutes >= minutes { point.total >= result })
   }
 
-  at = @points.find_where(point => point.minutes >= minutes) else never
+  at = @points.partition_point(point => point.minutes < minutes)
   longer = @points[at]
   if longer.minutes == minutes { return longer.total }
 
