@@ -94,16 +94,19 @@ pub fn Curve.shortest(self) -> Minutes { @points[0].minutes }
 
 pub fn Curve.longest(self) -> Minutes { @points[@points.size - 1].minutes }
 
+// A storm has at least the rain of any shorter one, and at most that of any longer one. So a
+// duration that's in the table gets exactly its total.
+pub spec fn Curve.allows(self, minutes: Int, depth: Int) -> Bool {
+  every point in @points {
+    (if point.minutes <= minutes { point.total <= depth })
+      and (if point.minutes >= minutes { point.total >= depth })
+  }
+}
+
 // The rain in the wettest stretch of this length.
 pub fn Curve.depth(self, minutes: Minutes) -> Depth {
   require minutes <= @longest()
-
-  // A storm has at least the rain of any shorter one, and at most that of any longer one. So a
-  // duration that's in the table gets exactly its total.
-  claim every point in @points {
-    (if point.minutes <= minutes { point.total <= result })
-      and (if point.minutes >= minutes { point.total >= result })
-  }
+  claim @allows(minutes, result)
 
   at = @points.partition_point(point => point.minutes < minutes)
   longer = @points[at]

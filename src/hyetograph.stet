@@ -15,6 +15,7 @@ pub fn design(curve: Curve, minutes: Minutes, step: Minutes, peak: Percent) -> L
   claim never panics except [Curve.depth]
   claim result.size * step == minutes
   claim result.sum() == curve.depth(minutes)
+  claim curve.allows(minutes, result.sum())
   claim peaks_at(result, peak_step(minutes / step, peak))
   claim is_permutation(result, gains)
 
@@ -56,6 +57,7 @@ fn blocks(curve: Curve, count: Minutes, step: Minutes) -> List<Depth> {
   claim never panics except [Curve.depth]  // A negative Depth would, so there's none.
   claim result.size == count
   claim result.sum() == curve.depth(count * step)
+  claim curve.allows(count * step, result.sum())
 
   claim every width in 1..=count {
     result[..width].sum() >= min(curve.depth(width * step), curve.depth(count * step))

@@ -3,7 +3,7 @@ import ./curve { Curve }
 import ./hyetograph { Percent }
 import ./mass_curve { MassCurve, StepCount }
 import ./names { Name }
-import ./rainfall { Table }
+import ./rainfall { Grid, Table }
 import ./travel { Motion, Position }
 import ./units { Delay, Depth, Minutes, Years }
 
@@ -37,6 +37,12 @@ pub type Plan {
     delay + @rain.seconds() > (@step_count - 1) * @storm.output_step * 60
   }
 
+// The storm's duration and return period are both within the table's.
+spec fn is_within(storm: Storm, grid: Grid) -> Bool {
+  grid.years[0] <= storm.years <= grid.years[grid.years.size - 1]
+    and grid.rows[0].minutes <= storm.minutes <= grid.rows[grid.rows.size - 1].minutes
+}
+
 pub fn Plan.new(take storm: Storm, table: Table, positions: [Position]) -> Plan {
   require not positions.is_empty()
   claim if succeeds {
@@ -45,9 +51,24 @@ pub fn Plan.new(take storm: Storm, table: Table, positions: [Position]) -> Plan 
 
   claim if succeeds { result.rain.seconds() == old storm.minutes * 60 }
   claim if succeeds {
-    Curve.of(table, old storm.years) is some(curve)
-      and curve.shortest() <= old storm.minutes <= curve.longest()
+    is_within(old storm, table.grid)
+      and Curve.of(table, old storm.years) is some(curve)
       and result.depth() == curve.depth(old storm.minutes)
+  }
+
+  // It has at least the rain of any cell that's no longer and no rarer, and at most that of any
+  // that's no shorter and no commoner. So a storm that's in the table gets exactly its cell.
+  claim if succeeds {
+    every row in table.grid.rows {
+      every column, period in table.grid.years {
+        (if row.minutes <= old storm.minutes and period <= old storm.years {
+          row.totals[column] <= result.depth()
+        })
+          and (if row.minutes >= old storm.minutes and period >= old storm.years {
+            row.totals[column] >= result.depth()
+          })
+      }
+    }
   }
 
   // The rain has the shape that was designed.
@@ -70,9 +91,8 @@ pub fn Plan.new(take storm: Storm, table: Table, positions: [Position]) -> Plan 
   }
 
   // A storm that fits the table is only ever refused for its speed.
-  claim if Curve.of(table, old storm.years) is some(curve) {
-    fits = curve.shortest() <= old storm.minutes <= curve.longest()
-    if fits and old storm.minutes % old storm.step == 0 { succeeds or fails Obstacle.too_slow }
+  claim if is_within(old storm, table.grid) and old storm.minutes % old storm.step == 0 {
+    succeeds or fails Obstacle.too_slow
   }
 
   curve = Curve.of(table, storm.years) else fail Obstacle.years_beyond_table
