@@ -44,8 +44,13 @@ pub fn design(curve: Curve, minutes: Minutes, step: Minutes, peak: Percent) -> L
 
 // The step in which the peak falls. If it's on the line between two, that's the earlier one.
 pub fn peak_step(count: Minutes, peak: Percent) -> Size {
+  spec whole = Percent(100).units
   claim result < count
-  claim result * hundred_percent <= count * peak.units <= (result + 1) * hundred_percent
+  claim if peak == 0 {
+    result == 0
+  } else {
+    result * whole < count * peak.units <= (result + 1) * whole
+  }
 
   if peak == 0 { 0 } else { (count * peak.units).ceil_div(hundred_percent) - 1 }
 }
