@@ -3,12 +3,14 @@ import ./table_file
 
 fn two_areas() -> List<Area> { areas.parse("name,east_m,north_m\nWest,0,0\nEast,9000,0\n") }
 
-// A storm from the east, built in 20-minute steps of 22 and 5 mm and written in 10-minute steps.
-fn westward_plan() -> Plan {
+fn plan_of(row: Str) -> Plan {
   header = "name,minutes,years,peak_percent,step_min,output_step_min,from_degrees,speed_kmh"
   table = table_file.parse("minutes,10\n20,22\n40,27\n")
-  storms.parse("{header}\nsquall,40,10,0,20,10,90,36\n", table, two_areas())[0]
+  storms.parse("{header}\n{row}\n", table, two_areas())[0]
 }
+
+// A storm from the east, built in 20-minute steps of 22 and 5 mm and written in 10-minute steps.
+fn westward_plan() -> Plan { plan_of("squall,40,10,0,20,10,90,36") }
 
 const east_rain: List<Depth> = [1100, 1100, 250, 250, 0, 0]
 const west_rain: List<Depth> = [0, 550, 1100, 675, 250, 125]
@@ -35,6 +37,16 @@ test "each row of an overview has its own area's rain" {
 
   whole = Frame { ..first, top: 96, height: 112 }
   expect drawing.time_axis(whole, 60).all(part => chart.contains(part.text()))
+}
+
+test "an overview's scale fits its wettest row, even if that isn't the first" {
+  plan = plan_of("squall,40,10,100,20,30,270,54")
+  expect plan.series(0) == [1600, 1100] and plan.series(1) == [500, 2200]
+
+  chart = overview_chart(plan, two_areas())
+  second = Frame { left: 170, top: 158, width: 600, height: 50 }
+  expect chart.contains("The tallest bar is 44.00 mm/h.")
+  expect chart.contains(drawing.bars(second, [500, 2200], 2200, rain_color).text())
 }
 
 test "the running total reaches the storm's depth when steps share a bar" {

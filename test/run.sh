@@ -15,6 +15,10 @@ for folder in new slash/ empty; do
   grep -qx '0,10,16.00,96.00' "$folder/series/burst/Östra Å.csv"
 done
 
+# Colleagues can use the files as far as the umask allows.
+(umask 002 && build_into shared)
+ls -l shared/runs.csv | grep -q '^-rw-rw-r--'
+
 mkdir elsewhere hidden
 ln -s elsewhere link
 echo mine > hidden/.notes
