@@ -3,6 +3,12 @@
 ## Open questions
 SPEC.md leaves these open. Each has the answer that the program gives today.
 
+- **Should a long storm in short steps keep its light rain?** Steps are rounded to a hundredth before
+  they're put in order, so those that round to nothing all go to the storm's ends. With `step_min` 1,
+  and 49.2, 65 and 95 mm for 1, 3 and 10 days, the 3-day storm is dry for 22 of its 72 hours. The
+  10-day storm is dry for 140 hours, and its wettest 3 days get 20% too much. With `step_min` 5,
+  neither has a dry step and the excess is 0.7%. Rounding last would mend that, but the tails would
+  then flicker between 0.00 and 0.01, against rule 5. Such a step could also be refused.
 - **Should delays be rounded to whole time steps?** They aren't, so the timing is right to the
   second. But a peak that straddles two output steps is split between them, which lowered it by a
   quarter for one area of the example. README.md says how to avoid that.
@@ -11,10 +17,14 @@ SPEC.md leaves these open. Each has the answer that the program gives today.
 - **How are steps arranged around a peak that's off center?** The two sides fill in proportion to
   their lengths, as in a Chicago storm. Some manuals alternate strictly until one side is full. The
   two agree when the peak step is the middle one.
-- **What if a table's rain gets more intense with duration,** as with 5 mm in 5 minutes and 12 mm in
-  10? It's accepted, since no longer storm brings less. The heaviest step (7 mm) then goes at the
-  peak, though that's more than the table gives for 5 minutes. This errs toward a harder test of
-  the drain.
+- **May a storm's wettest stretch have more than the table gives for that length?** It may, which
+  errs toward a harder test of the drain. With 5 mm in 5 minutes and 12 mm in 10, the heaviest step
+  is 7 mm. Interpolation can do the same to a table whose rain eases from row to row: with 10, 30, 40
+  and 70 mm for 5 minutes and 1, 6 and 24 hours, the day's wettest 6 hours get 42.93 mm. Straight
+  lines between the rows would keep that table's depths, but would give less rain between them.
+- **Should a row have to include its last blank cells?** It needn't, since some programs leave them
+  off. So a decimal comma can still go unnoticed in a row that does: `a,60,2,5,30,5` is read as a
+  2-year storm with its peak at 5%.
 - **Should a large catchment get less rain than a point?** No areal reduction is made, since the
   spec has every series add up to its storm's depth.
 
@@ -42,21 +52,20 @@ SPEC.md leaves these open. Each has the answer that the program gives today.
   way. These ranges keep the arithmetic exact.
 - An interpolated depth is rounded to a hundredth twice: for the return period, then the duration.
 - A step may be shorter than the table's shortest duration. Rain is then steady within that duration.
-- Steps are rounded before they're put in order. Where each holds only a hundredth or two, that draws
-  a little rain toward the peak: the wettest 12 hours of the example's 2-year day get 1.8% too much
-  with `step_min` 1, and 0.02% with 5. Building in longer steps and writing in short ones avoids it.
 - A peak that's on the line between two steps goes in the earlier one.
 - Delays are rounded to the second. A storm's front is a straight line, square to its path.
 - A storm's series are padded with zeros to the end of the last area's rain, in whole output steps.
 - The run list gives the first of a series' heaviest steps as its peak.
 - A name begins with a letter or digit, goes on with those or spaces or `-` `_` `.`, doesn't end in
-  a dot, and has at most 240 bytes. Names that differ only in case count as the same.
+  a dot, and has at most 240 bytes. Names that differ only in case count as the same, except that
+  the Turkish `ı` and `İ` match no other letter.
 - Headings may be in any case and order. Other columns of the areas and storms are ignored, as are
   blank rows and spaces around a cell.
 - A row with text to the right of the last heading, or with more commas than the headings' row, is
   refused, since that's how a decimal comma looks.
 - The first input file with a mistake stops the run. Each of its bad rows is reported once.
-- The folder above the output has to exist, and the output can't be a link or `.`.
+- The folder above the output has to exist, and the output can't be a link or `.`. An empty output
+  folder is swapped for a new one, which doesn't keep its group or its access list.
 - Ctrl-C, SIGTERM or SIGHUP removes the unfinished files. A kill, a second Ctrl-C or a power cut
   leaves them in a hidden folder beside the output, until the next run with the same `--out`.
 - An overview shows at most 20 areas, spread from the first reached to the last. In a chart of more

@@ -16,7 +16,8 @@ It prints:
     Wrote 18 series to tmp/rain
 
 It exits with 1 if an input is refused, 2 for a wrong option or a file that can't be read, and 3 if
-the output can't be written.
+the output can't be written. If only that summary can't be printed, the files are complete, and it
+exits with 101, or 141 for a closed pipe.
 
 ## What you give it
 Three CSV files in UTF-8, with commas between cells. A mistake is named by its cell, such as C4.
@@ -67,6 +68,9 @@ Feed your model `depth_mm`, which adds up exactly. The intensity is rounded.
 the squall peaks at 128 mm/h at Harbor but 97 mm/h at Airport. To keep the peak, make the output
 step at most half of `step_min`, as the cloudburst does.
 
+**A `step_min` so short that a step's rain is under 0.01 mm leaves the storm's ends dry,** and moves
+their rain toward the peak. For a storm of days, build in longer steps and write in short ones.
+
 ## What's proved, and what's tested
 The proofs about rain start once the inputs have been read, and stop before the series become text.
 
@@ -90,7 +94,8 @@ The proofs about rain start once the inputs have been read, and stop before the 
 - An area is dry in every step that ends by its delay, or begins after the storm has passed. All of
   a storm's series have the same number of steps, which is the fewest that hold the last area's
   rain.
-- Files are written only by a single save of a folder, which isn't allowed to replace one.
+- Files are written only by a single save of a folder, which isn't allowed to replace one that has
+  anything in it.
 
 **Checked on every run,** because it rests on floating-point logarithms: a storm between two rows or
 columns gets a depth between theirs. If that check failed, the program would stop and leave no
@@ -102,7 +107,8 @@ output folder.
 - That those values never fall from one minute to the next. If one did, the storm would get a dry
   step there and keep its total.
 - That the wettest stretch has the interpolated depth for lengths between the table's rows, and that
-  a natural table like the example's stays within 0.01 mm a step.
+  the example's table stays within 0.01 mm a step. Other tables may not (see NOTES.md).
 - Which side of the peak each step goes to, and working out delays from positions.
 - Reading the inputs and naming their cells, the text of the series and run list, and the charts.
 - That the save makes the folder appear whole or not at all, and overwrites nothing.
+- That a run that's stopped by Ctrl-C leaves no unfinished files.

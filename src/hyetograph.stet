@@ -19,7 +19,7 @@ pub fn design(curve: Curve, minutes: Minutes, step: Minutes, peak: Percent) -> L
   claim peaks_at(result, peak_step(minutes / step, peak))
   claim is_permutation(result, gains)
 
-  // The storm holds every shorter one of its rarity, so it never tests a drain too gently.
+  // The storm holds every shorter one of its rarity. A delay or a new step may flatten it later.
   claim every width in 1..=steps {
     wettest_at_least(result, width, min(curve.depth(width * step), curve.depth(minutes)))
   }

@@ -52,7 +52,7 @@ test "the wettest stretch of each length holds the table's depth for that length
 type Rarity = Int where 200 <= it <= 10_000  // in hundredths of a year
 type Step = Int where 1 <= it <= 24
 
-// This shows that a natural table meets the condition in the claims of `design`.
+// This shows that the example's table meets the condition in the claims of `design`.
 test "a city's storm has each shorter storm's depth, to within a hundredth a step" (
   rarity: Rarity,
   step: Step,
