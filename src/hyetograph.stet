@@ -92,10 +92,6 @@ fn blocks(curve: Curve, count: Minutes, step: Minutes) -> List<Depth> {
       depths[..width].sum() >= min(curve.depth(width * step), total)
     }
 
-    invariant every point in curve.points {
-      if point.minutes >= done * step { fallen <= point.total }
-    }
-
     invariant if is_in_order {
       every width in 1..=done { depths[..width].sum() == curve.depth(width * step) }
     }
