@@ -9,24 +9,6 @@ SPEC.md leaves these open. Each has the answer that the program gives today.
   10-day storm is dry for 140 hours, and its wettest 3 days get 20% too much. With `step_min` 5,
   neither has a dry step and the excess is 0.7%. Rounding last would mend that, but the tails would
   then flicker between 0.00 and 0.01, against rule 5. Such a step could also be refused.
-- **Should delays be rounded to whole time steps?** They aren't, so the timing is right to the
-  second. But a peak that straddles two output steps is split between them, which lowered it by a
-  quarter for one area of the example. README.md says how to avoid that.
-- **Which interpolation does the city's drainage manual ask for?** Depth is taken as a straight line
-  against the logarithm of the return period, and then on a log-log plot against duration.
-- **How are steps arranged around a peak that's off center?** The two sides fill in proportion to
-  their lengths, as in a Chicago storm. Some manuals alternate strictly until one side is full. The
-  two agree when the peak step is the middle one.
-- **May a storm's wettest stretch have more than the table gives for that length?** It may, which
-  errs toward a harder test of the drain. With 5 mm in 5 minutes and 12 mm in 10, the heaviest step
-  is 7 mm. Interpolation can do the same to a table whose rain eases from row to row: with 10, 30, 40
-  and 70 mm for 5 minutes and 1, 6 and 24 hours, the day's wettest 6 hours get 42.93 mm. Straight
-  lines between the rows would keep that table's depths, but would give less rain between them.
-- **Should a row have to include its last blank cells?** It needn't, since some programs leave them
-  off. So a decimal comma can still go unnoticed in a row that does: `a,60,2,5,30,5` is read as a
-  2-year storm with its peak at 5%.
-- **Should a large catchment get less rain than a point?** No areal reduction is made, since the
-  spec has every series add up to its storm's depth.
 
 ## Rules that must always hold
 1. Every series adds up to its storm's depth exactly, in hundredths of a millimeter, whatever its
@@ -41,8 +23,22 @@ SPEC.md leaves these open. Each has the answer that the program gives today.
 6. Every area gets the same storm, later by its own delay. It has no rain before the storm reaches
    it or after it has passed, and all of a storm's series share one clock.
 7. I get a whole set of files or none, and nothing of mine is overwritten.
+8. If a series peaks more than 5% below its storm as built, the summary says so.
 
 ## Other rules
+The owner has settled these:
+- Depth is a straight line against the logarithm of the return period, and then on a log-log plot
+  against duration.
+- The two sides of a peak that's off center fill in proportion to their lengths, as in a Chicago
+  storm.
+- A storm's wettest stretch may have more than the table gives for that length. With 5 mm in 5
+  minutes and 12 mm in 10, the heaviest step is 7 mm. Interpolation can do the same: with 10, 30, 40
+  and 70 mm for 5 minutes and 1, 6 and 24 hours, the day's wettest 6 hours get about 43 mm.
+- No areal reduction is made.
+- A row may leave off its last blank cells.
+- Delays are exact to the second, and aren't rounded to whole steps, even though that splits a peak.
+
+The rest:
 - A table's rows and columns may come in any order, and equal depths are accepted. Only neighboring
   cells are named as out of order, but every such pair is.
 - A table's depths run from 0.01 mm to 100,000 mm, and one with a third decimal is refused and not
@@ -53,9 +49,11 @@ SPEC.md leaves these open. Each has the answer that the program gives today.
 - An interpolated depth is rounded to a hundredth twice: for the return period, then the duration.
 - A step may be shorter than the table's shortest duration. Rain is then steady within that duration.
 - A peak that's on the line between two steps goes in the earlier one.
-- Delays are rounded to the second. A storm's front is a straight line, square to its path.
+- A storm's front is a straight line, square to its path.
 - A storm's series are padded with zeros to the end of the last area's rain, in whole output steps.
 - The run list gives the first of a series' heaviest steps as its peak.
+- The note about a lowered peak compares intensities as the run list rounds them. Exactly 95% gets no
+  note, and of areas that tie for the lowest peak, it names the first in the areas' file.
 - A name begins with a letter or digit, goes on with those or spaces or `-` `_` `.`, doesn't end in
   a dot, and has at most 240 bytes. Names that differ only in case count as the same, except that
   the Turkish `ı` and `İ` match no other letter.

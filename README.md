@@ -22,6 +22,10 @@ exits with 101, or 141 for a closed pipe.
 ## What you give it
 Three CSV files in UTF-8, with commas between cells. A mistake is named by its cell, such as C4.
 
+**Write decimals with a point.** A row may leave off its last blank cells, and a decimal comma can
+hide there: the storm `a,60,2,5,30,5` is read as a 2-year storm with its peak at 5%, and not as a
+2.5-year one. If every row has all its cells, blank or not, such a comma is refused.
+
 **The rainfall table** has total depths in millimeters, with durations down the side and return
 periods in years across the top.
 
