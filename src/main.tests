@@ -3,6 +3,7 @@ import unix
 import server/scenarios { CommandResult, read_file, run_command, write_file }
 import ./curve { Curve }
 import ./hyetograph
+import ./mass_curve
 import ./samples
 
 const rainfall_csv = "minutes,2,10\n10,10,16\n20,14,22\n30,16,25\n40,17,27\n"
@@ -424,5 +425,30 @@ test "a row with a stray comma anywhere is refused, however many blank cells fol
 
     write_file(input.path, "{header}\n{row}\n")
     expect run_command(command).exit_code == 0
+  })
+}
+
+fn longest_dry_spell(depths: [Int]) -> Int? {
+  depths.split_where(depth => depth > 0).map(spell => spell.size).max()
+}
+
+test "a long storm in short steps has light rain out to its ends" with scenarios {
+  with_inputs(() => {
+    write_file("rainfall.csv", "minutes,2\n5,7.1\n60,21.3\n1440,49.2\n4320,65\n14400,95\n")
+    write_file("areas.csv", "name,east_m,north_m\nBasin,0,0\n")
+    write_file("storms.csv", "{storms_header}\nthree-day,4320,2,50,1,,,\nten-day,14400,2,50,1,,,\n")
+    expect run_command(command) == CommandResult {
+      stdout: "three-day: 65.00 mm in 4320 min\nten-day: 95.00 mm in 14400 min\nWrote 2 series to rain\n",
+    }
+
+    three_day = read_depths("rain/series/three-day/Basin.csv")
+    ten_day = read_depths("rain/series/ten-day/Basin.csv")
+    expect longest_dry_spell(three_day) is some(minutes) and minutes <= 10
+    expect longest_dry_spell(ten_day) is some(minutes) and minutes <= 10
+
+    // In unrounded steps, the wettest 3 days have 65.30 mm.
+    totals = mass_curve.MassCurve(ten_day.map(depth => units.Depth(depth)), 1).totals
+    wettest = List.filled_by(totals.size - 4320, at => totals[at + 4320] - totals[at]).max()
+    expect wettest is some(rain) and (rain - 6530).abs() <= 2
   })
 }
