@@ -89,3 +89,60 @@ test "rain that gets more intense with duration has its heaviest step at the pea
   curve = Curve.of(table_file.parse("minutes,2\n5,5\n10,12\n"), 2) else panic("that's the column")
   expect design(curve, 10, 5, 0) == [700, 500]
 }
+
+// The rain in this many minutes, in hundredths of a millimeter that aren't rounded.
+fn unrounded_depth(curve: Curve, minutes: Int) -> F64 {
+  longer = curve.points.first_where(point => point.minutes >= minutes) else panic("it's too long")
+  shorter = curve.points.last_where(point => point.minutes < minutes)
+    else return F64(longer.total * minutes) / F64(longer.minutes)
+  power = (F64(longer.total) / F64(shorter.total)).ln()
+    / (F64(longer.minutes) / F64(shorter.minutes)).ln()
+  F64(shorter.total) * (F64(minutes) / F64(shorter.minutes)).pow(power)
+}
+
+// The storm in unrounded steps. It only uses `arrange` to say which rank goes where.
+fn unrounded_storm(curve: Curve, count: Minutes, step: Minutes, peak: Percent) -> List<F64> {
+  added = List
+    .filled_by(count, at => {
+      unrounded_depth(curve, (at + 1) * step) - unrounded_depth(curve, at * step)
+    })
+    .sorted_by(depth => depth)
+  arrange(List.filled_by(count, at => Depth(at)), peak_step(count, peak)).map(rank => added[rank])
+}
+
+// The most rain that any stretch has over or under the same stretch of the unrounded storm.
+fn most_moved(depths: [Depth], unrounded: [F64]) -> F64 {
+  var ahead = 0.0, most = 0.0, least = 0.0
+  for at, depth in depths {
+    ahead += F64(depth) - unrounded[at]
+    most = max(most, ahead)
+    least = min(least, ahead)
+  }
+
+  most - least
+}
+
+type ShortStep = Int where 1 <= it <= 6
+type UpToADay = Int where 6 <= it <= 1440
+
+test "for any table and step, rounding moves at most 0.02 mm into or out of any stretch" (
+  gains: Gains,
+  rarity: Rarity,
+  step: ShortStep,
+  length: UpToADay,
+  peak: Percent,
+) {
+  curve =
+    Curve.of(samples.table_of(gains), TwoPlaces.units(rarity)) else panic("that's inside the table")
+  count = length / step
+  depths = design(curve, count * step, step, peak)
+  expect most_moved(depths, unrounded_storm(curve, count, step, peak)) <= 2
+}
+
+test "nor does it move more in a year of minutes, however light or heavy the rain" {
+  year = units.minutes_in_year
+  table = table_file.parse("minutes,2\n5,7.1\n{year},{each("7.2", "900", "100000")}\n")
+  curve = Curve.of(table, 2) else panic("that's the table's column")
+  depths = design(curve, year - 1, 1, 37.5)
+  expect most_moved(depths, unrounded_storm(curve, year - 1, 1, 37.5)) <= 2
+}
