@@ -1,14 +1,7 @@
 # Notes
 
 ## Open questions
-SPEC.md leaves these open. Each has the answer that the program gives today.
-
-- **Should a long storm in short steps keep its light rain?** Steps are rounded to a hundredth before
-  they're put in order, so those that round to nothing all go to the storm's ends. With `step_min` 1,
-  and 49.2, 65 and 95 mm for 1, 3 and 10 days, the 3-day storm is dry for 22 of its 72 hours. The
-  10-day storm is dry for 140 hours, and its wettest 3 days get 20% too much. With `step_min` 5,
-  neither has a dry step and the excess is 0.7%. Rounding last would mend that, but the tails would
-  then flicker between 0.00 and 0.01, against rule 5. Such a step could also be refused.
+None.
 
 ## Rules that must always hold
 1. Every series adds up to its storm's depth exactly, in hundredths of a millimeter, whatever its
@@ -18,12 +11,15 @@ SPEC.md leaves these open. Each has the answer that the program gives today.
 4. A storm's depth comes from my table: the cell itself if there is one, and otherwise a value
    between its neighbors. It's never a guess from beyond the table's edge.
 5. A storm is built with its heaviest step at the peak that I chose, and the rain builds up to it
-   and dies away after. As it's built, its wettest stretch of each length has at least my table's
-   depth for that length.
+   and dies away after: no step holds more than 0.01 mm over one between it and the peak. As it's
+   built, its wettest stretch of each of my table's durations, where that's whole steps, has at least
+   the table's depth. For lengths between rows, it's at most 0.01 mm short.
 6. Every area gets the same storm, later by its own delay. It has no rain before the storm reaches
    it or after it has passed, and all of a storm's series share one clock.
 7. I get a whole set of files or none, and nothing of mine is overwritten.
 8. If a series peaks more than 5% below its storm as built, the summary says so.
+9. However short the step, rounding never moves more than 0.02 mm into or out of any stretch of a
+   built storm.
 
 ## Other rules
 The owner has settled these:
@@ -47,6 +43,9 @@ The rest:
   366 days. Return periods run from 0.01 to 1,000,000 years, and coordinates to 100,000 km either
   way. These ranges keep the arithmetic exact.
 - An interpolated depth is rounded to a hundredth twice: for the return period, then the duration.
+  A storm's steps come from depths that have only had the first of those.
+- A built storm's peak step is rounded up. Any other may go up or down, so two steps that would be
+  equal may differ by 0.01 mm.
 - A step may be shorter than the table's shortest duration. Rain is then steady within that duration.
 - A peak that's on the line between two steps goes in the earlier one.
 - A storm's front is a straight line, square to its path.

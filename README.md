@@ -64,16 +64,15 @@ Feed your model `depth_mm`, which adds up exactly. The intensity is rounded.
    duration.
 2. Each step holds what a storm one step longer would add (the alternating block method).
 3. The heaviest step goes at the peak, and the rest on either side of it in falling order.
-4. Each area's delay is its distance along the storm's path from the first area, divided by the
+4. The steps are rounded to hundredths, and what's left over from each is carried into the next. So
+   rain that's lighter than 0.01 mm a step comes as 0.01 mm every few steps.
+5. Each area's delay is its distance along the storm's path from the first area, divided by the
    speed. Minute 0 of every series is when the storm reaches that first area.
-5. The delayed rain is cut into output steps, taking it as steady within each step of the storm.
+6. The delayed rain is cut into output steps, taking it as steady within each step of the storm.
 
 **A delay that isn't a whole number of output steps splits the peak between two.** In the example,
 the squall peaks at 128 mm/h at Harbor but 97 mm/h at Airport. To keep the peak, make the output
 step at most half of `step_min`, as the cloudburst does.
-
-**A `step_min` so short that a step's rain is under 0.01 mm leaves the storm's ends dry,** and moves
-their rain toward the peak. For a storm of days, build in longer steps and write in short ones.
 
 ## What's proved, and what's tested
 The proofs about rain start once the inputs have been read, and stop before the series become text.
@@ -86,12 +85,14 @@ The proofs about rain start once the inputs have been read, and stop before the 
 - Every series adds up to its storm's depth exactly, whatever the delay and the time step.
 - Rain is never negative, however the logarithms round.
 - As it's built, before any delay or change of step:
-  - A storm's rain builds up to the chosen peak step and dies away after it.
+  - No step outweighs the chosen peak step, or holds more than 0.01 mm over one between it and the
+    peak.
+  - Rounding the steps moves less than 0.01 mm into or out of any stretch.
   - For each of the table's durations that's a whole number of steps and fits in the storm, the
     wettest stretch of that length has at least the table's depth at the storm's rarity.
   - That stretch has exactly that depth, unless some step beyond that duration adds more than one
-    within it. If it adds up to 0.01 mm more, as rounding can cause, the stretch has at most 0.01 mm
-    a step too much, and so on in proportion.
+    within it, before they're rounded. Then it's over by at most that difference for each of its
+    steps, with the sum rounded up to a hundredth.
 - Every area gets that storm, later by its own delay: at the end of each output step, its total so
   far is the storm's, to the nearest hundredth. If the step is kept and the delay is a whole number
   of steps, the depths are the same ones. A storm that doesn't move has no delays.
@@ -110,8 +111,10 @@ output folder.
   tables of 9 rows and 6 columns.
 - That those values never fall from one minute to the next. If one did, the storm would get a dry
   step there and keep its total.
-- That the wettest stretch has the interpolated depth for lengths between the table's rows, and that
-  the example's table stays within 0.01 mm a step. Other tables may not (see NOTES.md).
+- That the wettest stretch is at most 0.01 mm short of the interpolated depth for lengths between the
+  table's rows, and that with the example's table it's at most 0.01 mm over. With other tables it may
+  be more (see NOTES.md).
+- That rounding the steps and the storm's depth together moves at most 0.02 mm in any stretch.
 - Which side of the peak each step goes to, and working out delays from positions.
 - Reading the inputs and naming their cells, the text of the series and run list, and the charts.
 - That the save makes the folder appear whole or not at all, and overwrites nothing.

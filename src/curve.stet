@@ -1,6 +1,6 @@
 // Interpolates the rainfall table: first to a return period, and then to a duration.
 import ./rainfall { Table, Total }
-import ./units { Depth, Minutes, Years }
+import ./units { Depth, FineDepth, Minutes, Years, hundredth }
 
 const whole_weight = 1_000_000_000
 
@@ -103,23 +103,40 @@ pub spec fn Curve.allows(self, minutes: Int, depth: Int) -> Bool {
   }
 }
 
-// The rain in the wettest stretch of this length.
+// The rain in the wettest stretch of this length, to the nearest hundredth.
 pub fn Curve.depth(self, minutes: Minutes) -> Depth {
   require minutes <= @longest()
   claim @allows(minutes, result)
+  claim -hundredth < 2 * (result * hundredth - @fine_depth(minutes)) <= hundredth
+
+  (@fine_depth(minutes) + hundredth / 2) / hundredth
+}
+
+// The same, before it's rounded.
+pub fn Curve.fine_depth(self, minutes: Minutes) -> FineDepth {
+  require minutes <= @longest()
+  claim every point in @points {
+    (if point.minutes <= minutes { point.total * hundredth <= result })
+      and (if point.minutes >= minutes { point.total * hundredth >= result })
+  }
 
   at = @points.partition_point(point => point.minutes < minutes)
   longer = @points[at]
-  if longer.minutes == minutes { return longer.total }
+  if longer.minutes == minutes { return longer.total * hundredth }
 
   // The table says nothing about shorter bursts, so rain is steady within its first duration.
   if at == 0 {
-    return (2 * longer.total * minutes + longer.minutes) / (2 * longer.minutes)
+    return (longer.total * hundredth).mul_div(minutes, longer.minutes, :floor) else never
   }
 
   shorter = @points[at - 1]
   share = log_share(F64(shorter.minutes), F64(minutes), F64(longer.minutes))
   estimate = F64(shorter.total) * (F64(longer.total) / F64(shorter.total)).pow(share)
-  estimate.round().to_int(shorter.total, longer.total)
+
+  // Cutting toward the nearest hundredth drops a float's error from a depth that should be whole,
+  // and never changes which hundredth is nearest.
+  nearest = estimate.round()
+  fine = nearest * F64(hundredth) + ((estimate - nearest) * F64(hundredth)).trunc()
+  fine.to_int(shorter.total * hundredth, longer.total * hundredth)
     else panic("the duration is between the two rows")
 }

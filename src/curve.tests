@@ -128,7 +128,7 @@ test "between cells too, a longer or rarer storm never has less rain" (
 }
 
 fn never_falls_by_the_minute(curve: Curve) -> Bool {
-  List.filled_by(curve.longest(), at => curve.depth(at + 1)).is_sorted()
+  List.filled_by(curve.longest(), at => curve.fine_depth(at + 1)).is_sorted()
 }
 
 test "no minute of any city's curve takes rain away" (gains: Gains, way: Eighths) {

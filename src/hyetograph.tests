@@ -16,7 +16,7 @@ test "the peak may be at either end, and the blocks may come in any order" {
   expect arrange([5], 0) == [5]
 }
 
-test "arranging only reorders the blocks" (blocks: List<Depth>, position: u16) {
+test "arranging only reorders the blocks" (blocks: List<FineDepth>, position: u16) {
   if blocks.is_empty() { return }
   expect arrange(blocks, Int(position) % blocks.size).sorted() == blocks.sorted()
 }
@@ -25,7 +25,8 @@ type Count = Int where 1 <= it <= 60
 
 test "the two sides of the peak fill in proportion to their lengths" (count: Count, position: u16) {
   peak = Int(position) % count
-  ranks = arrange(List.filled_by(count, at => Depth(count - at)), peak).map(depth => count - depth)
+  ranks =
+    arrange(List.filled_by(count, at => FineDepth(count - at)), peak).map(depth => count - depth)
   for placed in 1..count {
     // The side before the peak has its share of the steps so far, to within half a step.
     before = ranks[..peak].count(rank => rank <= placed)
@@ -53,7 +54,7 @@ type Rarity = Int where 200 <= it <= 10_000  // in hundredths of a year
 type Step = Int where 1 <= it <= 24
 
 // This shows that the example's table meets the condition in the claims of `design`.
-test "a city's storm has each shorter storm's depth, to within a hundredth a step" (
+test "a city's storm has each shorter storm's depth, to within a hundredth" (
   rarity: Rarity,
   step: Step,
   count: Count,
@@ -64,7 +65,8 @@ test "a city's storm has each shorter storm's depth, to within a hundredth a ste
   depths = design(curve, count * step, step, peak)
   for width in 1..=count {
     rain = wettest(depths, width) else panic("the storm is that long")
-    expect 0 <= rain - curve.depth(width * step) <= width
+    is_row = curve.points.any(point => point.minutes == width * step)
+    expect (if is_row { 0 } else { -1 }) <= rain - curve.depth(width * step) <= 1
   }
 }
 
@@ -77,11 +79,13 @@ test "for any table, the wettest stretch has the heaviest of what each step adds
 ) {
   curve =
     Curve.of(samples.table_of(gains), TwoPlaces.units(rarity)) else panic("that's inside the table")
-  totals: List<Int> = [0] + List.filled_by(count, at => Int(curve.depth((at + 1) * step)))
-  added = List.filled_by(count, at => totals[at + 1] - totals[at]).sorted()
+  added = unrounded_blocks(curve, count, step)
   depths = design(curve, count * step, step, peak)
   for width in 1..=count {
-    expect wettest(depths, width) == added.last_items(width).sum()
+    rain = wettest(depths, width) else panic("the storm is that long")
+
+    // That's a hundredth for rounding the steps, and half of one for rounding the storm's depth.
+    expect (F64(rain) - added.last_items(width).sum()).abs() <= 1.5
   }
 }
 
@@ -100,14 +104,17 @@ fn unrounded_depth(curve: Curve, minutes: Int) -> F64 {
   F64(shorter.total) * (F64(minutes) / F64(shorter.minutes)).pow(power)
 }
 
+// What each further step adds, from the lightest to the heaviest.
+fn unrounded_blocks(curve: Curve, count: Minutes, step: Minutes) -> List<F64> {
+  totals = List.filled_by(count + 1, at => unrounded_depth(curve, at * step))
+  List.filled_by(count, at => totals[at + 1] - totals[at]).sorted_by(depth => depth)
+}
+
 // The storm in unrounded steps. It only uses `arrange` to say which rank goes where.
 fn unrounded_storm(curve: Curve, count: Minutes, step: Minutes, peak: Percent) -> List<F64> {
-  added = List
-    .filled_by(count, at => {
-      unrounded_depth(curve, (at + 1) * step) - unrounded_depth(curve, at * step)
-    })
-    .sorted_by(depth => depth)
-  arrange(List.filled_by(count, at => Depth(at)), peak_step(count, peak)).map(rank => added[rank])
+  added = unrounded_blocks(curve, count, step)
+  arrange(List.filled_by(count, at => FineDepth(at)), peak_step(count, peak))
+    .map(rank => added[rank])
 }
 
 // The most rain that any stretch has over or under the same stretch of the unrounded storm.
@@ -145,4 +152,16 @@ test "nor does it move more in a year of minutes, however light or heavy the rai
   curve = Curve.of(table, 2) else panic("that's the table's column")
   depths = design(curve, year - 1, 1, 37.5)
   expect most_moved(depths, unrounded_storm(curve, year - 1, 1, 37.5)) <= 2
+}
+
+test "light rain falls a hundredth at a time, and the peak rounds up" {
+  quarter = hundredth / 4
+  expect rounded(List.filled(8, FineDepth(quarter)), 2) == [0, 0, 1, 0, 0, 0, 1, 0]
+  expect rounded([3 * quarter, 5 * quarter, 5 * quarter, 3 * quarter], 2) == [1, 1, 2, 0]
+}
+
+test "steady rain stays steady, though its floats are a little off" {
+  curve =
+    Curve.of(table_file.parse("minutes,2\n5,3.5\n600,420\n"), 2) else panic("that's the column")
+  expect design(curve, 599, 1, 50) == List.filled(599, Depth(70))
 }

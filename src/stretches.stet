@@ -1,25 +1,42 @@
 // Terms and lemmas for claims about a storm's wettest stretch of each length. None of it is built.
-import ./units { Depth }
+import ./units { Depth, FineDepth, hundredth }
 
 // Rain never eases on the way up to the peak, and never picks up after it.
-pub spec fn peaks_at(depths: [Depth], peak: Int) -> Bool {
+pub spec fn peaks_at(depths: [FineDepth], peak: Int) -> Bool {
   (every i in 0..peak { depths[i] <= depths[i + 1] })
     and (every i in peak + 1..depths.size { depths[i - 1] >= depths[i] })
 }
 
+// No step outweighs the peak, and none has more than a hundredth over one between it and the peak.
+pub spec fn nearly_peaks_at(depths: [Depth], peak: Int) -> Bool {
+  0 <= peak < depths.size and every far, depth in depths {
+    depth <= depths[peak]
+      and every near in min(far, peak)..=max(far, peak) { depth <= depths[near] + 1 }
+  }
+}
+
+// Every stretch has the rain of the same stretch of `fine`, to within less than `limit`.
+pub spec fn moves_less_than(depths: [Depth], fine: [FineDepth], limit: Int) -> Bool {
+  depths.size == fine.size and every start in 0..=depths.size {
+    every end in start..=depths.size {
+      -limit < depths[start..end].sum() * hundredth - fine[start..end].sum() < limit
+    }
+  }
+}
+
 // Some `width` steps in a row hold at least this much rain.
-pub spec fn wettest_at_least(depths: [Depth], width: Int, rain: Int) -> Bool {
+pub spec fn wettest_at_least(depths: [Int], width: Int, rain: Int) -> Bool {
   width >= 0 and any start in 0..=depths.size - width { depths[start..start + width].sum() >= rain }
 }
 
 // No `width` steps in a row hold more than this.
-pub spec fn wettest_at_most(depths: [Depth], width: Int, rain: Int) -> Bool {
+pub spec fn wettest_at_most(depths: [Int], width: Int, rain: Int) -> Bool {
   width >= 0
     and every start in 0..=depths.size - width { depths[start..start + width].sum() <= rain }
 }
 
 // No block after the first `width` is heavier than one of those by more than `slack`.
-pub spec fn eases_after(blocks: [Depth], width: Int, slack: Int) -> Bool {
+pub spec fn eases_after(blocks: [FineDepth], width: Int, slack: Int) -> Bool {
   0 <= width <= blocks.size and every early in 0..width {
     every late in width..blocks.size { blocks[late] <= blocks[early] + slack }
   }
@@ -27,16 +44,21 @@ pub spec fn eases_after(blocks: [Depth], width: Int, slack: Int) -> Bool {
 
 // The rain that stands above a level, in all the steps together. It doesn't depend on their order,
 // which is how the lemmas compare a storm's steps with its blocks.
-spec fn rain_above(depths: [Depth], level: Int) -> Int {
+spec fn rain_above(depths: [FineDepth], level: Int) -> Int {
   depths.sum(depth => max(depth - level, 0))
 }
 
-proof fn stretch_is_within_rain_above(depths: [Depth], start: Int, end: Int, level: Int) {
+proof fn stretch_is_within_rain_above(depths: [FineDepth], start: Int, end: Int, level: Int) {
   require 0 <= start <= end <= depths.size
   claim depths[start..end].sum() <= (end - start) * level + rain_above(depths, level)
 }
 
-proof fn heaviest_stretch_has_all_rain_above(depths: [Depth], start: Int, end: Int, level: Int) {
+proof fn heaviest_stretch_has_all_rain_above(
+  depths: [FineDepth],
+  start: Int,
+  end: Int,
+  level: Int,
+) {
   require 0 <= start <= end <= depths.size
   require every at, depth in depths {
     if start <= at < end { depth >= level } else { depth <= level }
@@ -46,7 +68,7 @@ proof fn heaviest_stretch_has_all_rain_above(depths: [Depth], start: Int, end: I
 }
 
 // Where the wettest stretch starts. It grows from the peak, toward whichever side has more rain.
-spec fn wettest_start(depths: [Depth], peak: Int, width: Int) -> Int {
+spec fn wettest_start(depths: [FineDepth], peak: Int, width: Int) -> Int {
   decreases width
 
   if width <= 1 { return peak }
@@ -56,7 +78,7 @@ spec fn wettest_start(depths: [Depth], peak: Int, width: Int) -> Int {
   if before > after { start - 1 } else { start }
 }
 
-proof fn wettest_has_heaviest_steps(depths: [Depth], peak: Int, width: Int) {
+proof fn wettest_has_heaviest_steps(depths: [FineDepth], peak: Int, width: Int) {
   require 0 <= peak < depths.size, 1 <= width <= depths.size, peaks_at(depths, peak)
   decreases width
 
@@ -71,7 +93,12 @@ proof fn wettest_has_heaviest_steps(depths: [Depth], peak: Int, width: Int) {
 }
 
 // Once blocks are arranged around a peak, some stretch has as much rain as the first ones had.
-pub proof fn arranging_loses_no_stretch(depths: [Depth], blocks: [Depth], peak: Int, width: Int) {
+pub proof fn arranging_loses_no_stretch(
+  depths: [FineDepth],
+  blocks: [FineDepth],
+  peak: Int,
+  width: Int,
+) {
   require is_permutation(depths, blocks), 0 <= peak < depths.size, peaks_at(depths, peak)
   require 1 <= width <= blocks.size
   claim wettest_at_least(depths, width, blocks[..width].sum())
@@ -87,7 +114,12 @@ pub proof fn arranging_loses_no_stretch(depths: [Depth], blocks: [Depth], peak: 
 }
 
 // If the first blocks are the heaviest, no stretch has more than they do, however they're arranged.
-pub proof fn arranging_adds_no_stretch(depths: [Depth], blocks: [Depth], width: Int, slack: Int) {
+pub proof fn arranging_adds_no_stretch(
+  depths: [FineDepth],
+  blocks: [FineDepth],
+  width: Int,
+  slack: Int,
+) {
   require is_permutation(depths, blocks), 1 <= width <= units.minutes_in_year
   require slack >= 0, eases_after(blocks, width, slack)
   claim wettest_at_most(depths, width, blocks[..width].sum() + width * slack)
@@ -104,4 +136,49 @@ pub proof fn arranging_adds_no_stretch(depths: [Depth], blocks: [Depth], width: 
   } by {
     stretch_is_within_rain_above(depths, start, start + width, level)
   }
+}
+
+// Each step is rounded up or down, so two can only swap places by a hundredth.
+pub proof fn rounding_keeps_the_peak(depths: [Depth], fine: [FineDepth], peak: Int) {
+  require moves_less_than(depths, fine, hundredth), 0 <= peak < fine.size, peaks_at(fine, peak)
+  require depths[peak] * hundredth >= fine[peak]
+  claim nearly_peaks_at(depths, peak)
+
+  prove every at, depth in depths { -hundredth < depth * hundredth - fine[at] < hundredth } by {
+    prove depths[at..at + 1].sum() == depth and fine[at..at + 1].sum() == fine[at]
+  }
+
+  prove every far in 0..=peak {
+    every near in far..=peak { fine[far] <= fine[near] }
+  }
+
+  prove every far in peak..fine.size {
+    every near in peak..=far { fine[far] <= fine[near] }
+  }
+}
+
+// A stretch keeps all of its whole hundredths.
+pub proof fn rounding_keeps_the_wettest(
+  depths: [Depth],
+  fine: [FineDepth],
+  width: Int,
+  rain: Int,
+  whole: Int,
+) {
+  require moves_less_than(depths, fine, hundredth), wettest_at_least(fine, width, rain)
+  require whole * hundredth <= rain
+  claim wettest_at_least(depths, width, whole)
+}
+
+// No stretch gains more than what takes it to the next whole hundredth.
+pub proof fn rounding_adds_no_stretch(
+  depths: [Depth],
+  fine: [FineDepth],
+  width: Int,
+  rain: Int,
+  whole: Int,
+) {
+  require moves_less_than(depths, fine, hundredth), wettest_at_most(fine, width, rain)
+  require whole * hundredth >= rain
+  claim wettest_at_most(depths, width, whole)
 }

@@ -6,6 +6,12 @@ pub const minutes_in_year = 366 * 24 * 60
 // A depth of rain, in hundredths of a millimeter. The wettest year on record had 26 meters.
 pub type Depth = Int where 0 <= it <= 10_000_000
 
+// A depth that hasn't been rounded to a hundredth. A hundredth is about a billion of these, so even
+// a year of minutes is off by far less than one. It's a power of two so that floats scale exactly.
+pub type FineDepth = Int where 0 <= it <= 10_000_000 * hundredth
+
+pub const hundredth = 1 << 30
+
 // A length of time, such as a storm's duration or a time step.
 pub type Minutes = Int where 1 <= it <= minutes_in_year
 
