@@ -87,7 +87,8 @@ The proofs about rain start once the inputs have been read, and stop before the 
 - As it's built, before any delay or change of step:
   - No step outweighs the chosen peak step, or holds more than 0.01 mm over one between it and the
     peak.
-  - Rounding the steps moves less than 0.01 mm into or out of any stretch.
+  - Rounding moves less than 0.015 mm into or out of any stretch, compared with the same storm in
+    steps that are kept to a billionth of 0.01 mm.
   - For each of the table's durations that's a whole number of steps and fits in the storm, the
     wettest stretch of that length has at least the table's depth at the storm's rarity.
   - That stretch has exactly that depth, unless some step beyond that duration adds more than one
@@ -114,7 +115,7 @@ output folder.
 - That the wettest stretch is at most 0.01 mm short of the interpolated depth for lengths between the
   table's rows, and that with the example's table it's at most 0.01 mm over. With other tables it may
   be more (see NOTES.md).
-- That rounding the steps and the storm's depth together moves at most 0.02 mm in any stretch.
+- That rounding moves at most 0.02 mm in any stretch, compared with a model in floating point.
 - Which side of the peak each step goes to, and working out delays from positions.
 - Reading the inputs and naming their cells, the text of the series and run list, and the charts.
 - That the save makes the folder appear whole or not at all, and overwrites nothing.

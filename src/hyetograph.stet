@@ -1,7 +1,8 @@
 // Builds a hyetograph, which is a storm's rain for each time step, by the alternating block method.
 import ./curve { Curve }
 import ./stretches {
-  eases_after, moves_less_than, nearly_peaks_at, peaks_at, wettest_at_least, wettest_at_most,
+  eases_after, never_exceeds, moves_less_than, nearly_peaks_at, peaks_at, wettest_at_least,
+  wettest_at_most,
 }
 import ./units { Depth, FineDepth, Minutes, TwoPlaces, hundredth }
 
@@ -19,7 +20,10 @@ pub fn design(curve: Curve, minutes: Minutes, step: Minutes, peak: Percent) -> L
   claim result.sum() == curve.depth(minutes)
   claim curve.allows(minutes, result.sum())
   claim nearly_peaks_at(result, peak_step(steps, peak))
-  claim moves_less_than(result, arrange(gains, peak_step(steps, peak)), hundredth)
+
+  // Rounding the steps, and the storm's depth too, moves little into or out of any stretch.
+  spec unrounded = arrange(blocks(curve, steps, step), peak_step(steps, peak))
+  claim moves_less_than(result, unrounded, hundredth + hundredth / 2)
 
   // The storm holds every shorter one of its rarity, to within a hundredth. A delay or a new step
   // may flatten it later.
@@ -44,10 +48,15 @@ pub fn design(curve: Curve, minutes: Minutes, step: Minutes, peak: Percent) -> L
   // Rounding comes last. Otherwise the blocks would be ranked by which way each had been rounded.
   count = minutes / step
   peak_at = peak_step(count, peak)
-  fitted = with_total(blocks(curve, count, step), curve.depth(minutes) * hundredth)
+  added = blocks(curve, count, step)
+  fitted = with_total(added, curve.depth(minutes) * hundredth)
   shape = arrange(fitted, peak_at)
   depths = rounded(shape, peak_at)
 
+  prove depths.sum() == curve.depth(minutes)
+  proof arranging_keeps_order(fitted, added, peak_at)
+  proof arranging_keeps_order(added, fitted, peak_at)
+  proof stretches.errors_add_up(depths, shape, unrounded)
   proof stretches.rounding_keeps_the_peak(depths, shape, peak_at)
   prove every width in 1..=count {
     wettest_at_least(depths, width, min(curve.depth(width * step), curve.depth(minutes)) - 1)
@@ -169,6 +178,11 @@ fn with_total(blocks: [FineDepth], total: FineDepth) -> List<FineDepth> {
   claim result.size == blocks.size
   claim result.sum() == total
   claim every width in 0..blocks.size { result[..width].sum() == min(blocks[..width].sum(), total) }
+  claim if total <= blocks.sum() {
+    never_exceeds(result, blocks)
+  } else {
+    never_exceeds(blocks, result)
+  }
 
   var depths = List<FineDepth>(), left = total
   for at in 0..blocks.size - 1 {
@@ -193,6 +207,12 @@ fn arrange(blocks: [FineDepth], peak: Size) -> List<FineDepth> {
   claim result.sum() == blocks.sum()
   claim peaks_at(result, peak)
   claim is_permutation(result, blocks)
+  claim every at, depth in result {
+    depth
+      == blocks.sorted()
+        .reversed()[stretches.rank_of(at, blocks.size, peak, blocks.size - 1 - peak)]
+  }
+
   claim every width in 1..=blocks.size { wettest_at_least(result, width, blocks[..width].sum()) }
   claim every width in 1..=blocks.size {
     every slack: FineDepth {
@@ -215,6 +235,10 @@ fn arrange(blocks: [FineDepth], peak: Size) -> List<FineDepth> {
     // The steps so far are the heaviest blocks, and they already have the storm's shape.
     invariant depths.sum() == ranked[..rank].sum() and peaks_at(depths, peak)
     invariant is_permutation(depths[first..last + 1], ranked[..rank])
+    invariant first == stretches.first_of(rank, peak, room_after)
+    invariant every at in first..=last {
+      depths[at] == ranked[stretches.rank_of(at, rank, peak, room_after)]
+    }
 
     // Each side's share is taken at the middle of its next step.
     if (2 * (last - peak) + 1) * peak <= (2 * (peak - first) + 1) * room_after {
@@ -246,6 +270,20 @@ fn arrange(blocks: [FineDepth], peak: Size) -> List<FineDepth> {
   depths
 }
 
+// Both are ranked in the same way, and each rank goes to the same step.
+proof fn arranging_keeps_order(lighter: [FineDepth], heavier: [FineDepth], peak: Size) {
+  require peak < lighter.size <= units.minutes_in_year, heavier.size == lighter.size
+  claim if never_exceeds(lighter, heavier) {
+    never_exceeds(arrange(lighter, peak), arrange(heavier, peak))
+  }
+
+  if never_exceeds(lighter, heavier) {
+    prove every rank in 0..lighter.size { lighter.sorted()[rank] <= heavier.sorted()[rank] } by {
+      stretches.sorting_keeps_order(lighter, heavier, rank)
+    }
+  }
+}
+
 // Rounds each step to a hundredth, and carries what's left over into the next, so that errors don't
 // add up and light rain still falls. The carry starts at what makes the peak round up, or else a
 // step that's nearly as heavy could outweigh it.
@@ -253,6 +291,7 @@ fn rounded(fine: [FineDepth], peak: Size) -> List<Depth> {
   require peak < fine.size, FineDepth.of(fine.sum()) is not none
   claim never panics
   claim moves_less_than(result, fine, hundredth)
+  claim if fine.sum() % hundredth == 0 { result.sum() * hundredth == fine.sum() }
   claim result[peak] * hundredth >= fine[peak]
 
   var depths = List<Depth>(), carry = hundredth - 1 - fine[..peak].sum() % hundredth

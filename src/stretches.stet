@@ -1,4 +1,5 @@
-// Terms and lemmas for claims about a storm's wettest stretch of each length. None of it is built.
+// Terms and lemmas for claims about a storm's shape and the rain in its stretches. None of it is
+// built.
 import ./units { Depth, FineDepth, hundredth }
 
 // Rain never eases on the way up to the peak, and never picks up after it.
@@ -48,7 +49,7 @@ spec fn rain_above(depths: [FineDepth], level: Int) -> Int {
   depths.sum(depth => max(depth - level, 0))
 }
 
-proof fn stretch_is_within_rain_above(depths: [FineDepth], start: Int, end: Int, level: Int) {
+proof fn stretch_never_exceeds_rain_above(depths: [FineDepth], start: Int, end: Int, level: Int) {
   require 0 <= start <= end <= depths.size
   claim depths[start..end].sum() <= (end - start) * level + rain_above(depths, level)
 }
@@ -107,7 +108,7 @@ pub proof fn arranging_loses_no_stretch(
   start = wettest_start(depths, peak, width)
   level = min(depths[start], depths[start + width - 1])
   heaviest_stretch_has_all_rain_above(depths, start, start + width, level)
-  stretch_is_within_rain_above(blocks, 0, width, level)
+  stretch_never_exceeds_rain_above(blocks, 0, width, level)
 
   // Both lists have the same rain above that level, and the wettest stretch has all of it.
   permutation_sum(depths, blocks, depth => max(depth - level, 0))
@@ -134,7 +135,7 @@ pub proof fn arranging_adds_no_stretch(
   prove every start in 0..=depths.size - width {
     depths[start..start + width].sum() <= blocks[..width].sum() + width * slack
   } by {
-    stretch_is_within_rain_above(depths, start, start + width, level)
+    stretch_never_exceeds_rain_above(depths, start, start + width, level)
   }
 }
 
@@ -181,4 +182,94 @@ pub proof fn rounding_adds_no_stretch(
   require moves_less_than(depths, fine, hundredth), wettest_at_most(fine, width, rain)
   require whole * hundredth >= rain
   claim wettest_at_most(depths, width, whole)
+}
+
+// The first step of those that hold the heaviest `placed` blocks.
+pub spec fn first_of(placed: Int, peak: Int, room_after: Int) -> Int {
+  decreases placed
+
+  if placed <= 1 { return peak }
+  first = first_of(placed - 1, peak, room_after)
+  last = first + placed - 2
+  if (2 * (last - peak) + 1) * peak <= (2 * (peak - first) + 1) * room_after {
+    first
+  } else {
+    first - 1
+  }
+}
+
+// Which of those blocks a step holds, counting from the heaviest. Their depths don't come into it.
+pub spec fn rank_of(at: Int, placed: Int, peak: Int, room_after: Int) -> Int {
+  decreases placed
+  claim 0 <= result < max(placed, 1)
+
+  if placed <= 1 { return 0 }
+  first = first_of(placed - 1, peak, room_after)
+  if first <= at < first + placed - 1 {
+    rank_of(at, placed - 1, peak, room_after)
+  } else {
+    placed - 1
+  }
+}
+
+// No step of `lighter` has more than the same step of `heavier`.
+pub spec fn never_exceeds(lighter: [FineDepth], heavier: [FineDepth]) -> Bool {
+  lighter.size == heavier.size and every at, depth in lighter { depth <= heavier[at] }
+}
+
+spec fn count_from(depths: [FineDepth], level: Int) -> Int {
+  depths.sum(depth => if depth >= level { 1 } else { 0 })
+}
+
+proof fn heavier_reach_a_level_more_often(lighter: [FineDepth], heavier: [FineDepth], level: Int) {
+  require never_exceeds(lighter, heavier)
+  claim count_from(lighter, level) <= count_from(heavier, level)
+}
+
+// At least as many of the heavier blocks reach any level, so each rank is at least as heavy.
+pub proof fn sorting_keeps_order(lighter: [FineDepth], heavier: [FineDepth], rank: Int) {
+  require never_exceeds(lighter, heavier), 0 <= rank < lighter.size <= units.minutes_in_year
+  claim lighter.sorted()[rank] <= heavier.sorted()[rank]
+
+  level = lighter.sorted()[rank]
+  heavier_reach_a_level_more_often(lighter, heavier, level)
+  permutation_sum(lighter.sorted(), lighter, depth => if depth >= level { 1 } else { 0 })
+  permutation_sum(heavier.sorted(), heavier, depth => if depth >= level { 1 } else { 0 })
+  prove count_from(lighter.sorted()[rank..], level) == lighter.size - rank
+  prove count_from(lighter.sorted(), level) >= lighter.size - rank
+  if heavier.sorted()[rank] < level {
+    prove count_from(heavier.sorted()[..rank + 1], level) == 0
+    prove count_from(heavier.sorted()[rank + 1..], level) <= lighter.size - rank - 1
+  }
+}
+
+proof fn stretch_lacks_no_more_than_the_whole(
+  lighter: [FineDepth],
+  heavier: [FineDepth],
+  start: Int,
+  end: Int,
+) {
+  require never_exceeds(lighter, heavier), 0 <= start <= end <= lighter.size
+  claim 0 <= heavier[start..end].sum() - lighter[start..end].sum() <= heavier.sum() - lighter.sum()
+}
+
+// If `with_total` only adds rain or only takes it away, no stretch changes by more than the total
+// does.
+pub proof fn errors_add_up(depths: [Depth], fitted: [FineDepth], unrounded: [FineDepth]) {
+  require moves_less_than(depths, fitted, hundredth)
+  require never_exceeds(fitted, unrounded) or never_exceeds(unrounded, fitted)
+  require (fitted.sum() - unrounded.sum()).abs() <= hundredth / 2
+  claim moves_less_than(depths, unrounded, hundredth + hundredth / 2)
+
+  prove every start in 0..=depths.size {
+    every end in start..=depths.size {
+      (fitted[start..end].sum() - unrounded[start..end].sum()).abs() <= hundredth / 2
+    }
+  } by {
+    if never_exceeds(fitted, unrounded) {
+      stretch_lacks_no_more_than_the_whole(fitted, unrounded, start, end)
+    } else {
+      stretch_lacks_no_more_than_the_whole(unrounded, fitted, start, end)
+    }
+  }
 }
