@@ -452,3 +452,27 @@ test "a long storm in short steps has light rain out to its ends" with scenarios
     expect wettest is some(rain) and (rain - 6530).abs() <= 2
   })
 }
+
+const steep_rainfall_csv = "minutes,2,10\n5,6,10\n10,9,16\n15,11,19\n60,20,32\n"
+const degrees = "West,12.4512,55.6761\nEast,12.6203,55.7012"
+const still_row = "still,15,10,50,5,,,"
+const moving_row = "moving,15,10,50,5,,270,36"
+
+fn run_rows(area_rows: Str, storm_rows: Str) -> CommandResult {
+  write_file("rainfall.csv", steep_rainfall_csv)
+  write_file("areas.csv", "name,east_m,north_m\n{area_rows}\n")
+  write_file("storms.csv", "{storms_header}\n{storm_rows}\n")
+  run_command(command)
+}
+
+const degrees_refused = CommandResult {
+  exit_code: 1,
+  stderr: "designstorm: areas.csv: the positions look like longitude and latitude, since east_m and north_m each span less than 5. They have to be meters for a storm that moves\n",
+}
+
+test "a moving storm over longitude and latitude is refused" with scenarios {
+  with_inputs(() => {
+    expect run_rows(degrees, "{still_row}\n{moving_row}") == degrees_refused
+    expect read_file("rain/runs.csv") is none
+  })
+}
