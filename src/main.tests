@@ -476,3 +476,43 @@ test "a moving storm over longitude and latitude is refused" with scenarios {
     expect read_file("rain/runs.csv") is none
   })
 }
+
+type FourPlaces = Decimal(4)
+type Corner = Int where -1_800_000 <= it <= 1_800_000  // in a FourPlaces' units
+
+// How far an area is from the corner, in the same units.
+table Gap    | units: Int {
+  nothing    | 0
+  least      | 1
+  town       | 1691
+  just_under | 49_999
+  five       | 50_000
+  far        | 30_000_000
+}
+
+test "a run is refused just when a storm moves over areas that differ, and by less than 5 each way" (
+  corner: (Corner, Corner),
+  gaps: [(Gap, Gap); 3],
+  moves: [Bool; 2],
+) with scenarios {
+  easts = gaps.map(gap => corner.0 + gap.0.units)
+  norths = gaps.map(gap => corner.1 + gap.1.units)
+  spans = [easts, norths].map(values => (values.max() else never) - (values.min() else never))
+  var area_rows = "", storm_rows = ""
+  for at, east in easts {
+    area_rows.add("a{at},{FourPlaces.units(east)},{FourPlaces.units(norths[at])}\n")
+  }
+
+  for at, is_moving in moves {
+    storm_rows.add("s{at}{if is_moving { moving_row } else { still_row }}\n")
+  }
+
+  with_inputs(() => {
+    outcome = run_rows(area_rows, storm_rows)
+    if moves.has(true) and spans != [0, 0] and spans.all(span => span < 50_000) {
+      expect outcome == degrees_refused and read_file("rain/runs.csv") is none
+    } else {
+      expect outcome.exit_code == 0
+    }
+  })
+}
