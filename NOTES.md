@@ -61,6 +61,7 @@ The rest:
 - A row with text to the right of the last heading, or with more commas than the headings' row, is
   refused, since that's how a decimal comma looks.
 - The first input file with a mistake stops the run. Each of its bad rows is reported once.
+  Positions that look like longitude and latitude are only refused after all three files have passed.
 - The folder above the output has to exist, and the output can't be a link or `.`. An empty output
   folder is swapped for a new one, which doesn't keep its group or its access list.
 - Ctrl-C, SIGTERM or SIGHUP removes the unfinished files. A kill, a second Ctrl-C or a power cut

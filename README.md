@@ -34,7 +34,9 @@ periods in years across the top.
     60,21.3,32.7,48.7
 
 **The areas** have the columns `name`, `east_m` and `north_m`. Positions are meters on a flat grid,
-such as UTM, and not longitude and latitude.
+such as UTM, and not longitude and latitude. If any storm moves, and `east_m` and `north_m` each span
+less than 5, they're taken for degrees and the run is refused, unless the areas are all at one point.
+Degrees that span 5 or more aren't noticed.
 
 **The storms** have all of these columns:
 
@@ -117,6 +119,7 @@ output folder.
   be more (see NOTES.md).
 - That rounding moves at most 0.02 mm in any stretch, compared with a model in floating point.
 - Which side of the peak each step goes to, and working out delays from positions.
+- Refusing positions that look like longitude and latitude.
 - Reading the inputs and naming their cells, the text of the series and run list, and the charts.
 - That the save makes the folder appear whole or not at all, and overwrites nothing.
 - That a run that's stopped by Ctrl-C leaves no unfinished files.

@@ -3,6 +3,9 @@ import ./names { Name, Names }
 import ./sheet { Cell, Sheet }
 import ./travel { Meters, Position }
 
+// A city is less than this many degrees across, and more than this many meters.
+pub const min_span = 5.0
+
 pub data Area { name: Name, position: Position }
 
 // Other columns are ignored, since an export from a map usually has many.
@@ -22,4 +25,20 @@ pub fn parse(text: Str) -> List<Area> {
 fn meters(cell: Cell) -> Meters {
   if cell.text.to_float() is some(number) and Meters.of(number) is some(meters) { return meters }
   fail cell.expected("meters, from -100000000 to 100000000")
+}
+
+// Areas that are all at one point don't, since they have no delays in any unit.
+pub fn look_like_degrees(areas: [Area]) -> Bool {
+  areas.any(area => area.position != areas[0].position)
+    and is_narrow(areas.map(area => area.position.east))
+    and is_narrow(areas.map(area => area.position.north))
+}
+
+fn is_narrow(coordinates: [Meters]) -> Bool {
+  require not coordinates.is_empty()
+
+  (low, high) = (coordinates.min() else never, coordinates.max() else never)
+
+  // As floats, 3.2 and 8.2 are a little less than 5 apart, so allow for the error in reading them.
+  high - low < min_span - F64.epsilon() * (low.abs() + high.abs())
 }

@@ -22,3 +22,17 @@ test "a position has to be a number" {
 expect problems("name,east_m,north_m\n../a,0,0\n")[0].starts_with("cell A2: expected a name")
 expect problems("name,east_m\na,0\n") == [`no column has the heading "north_m"`]
 expect problems("name,east_m,north_m,Name\na,0,0,b\n") == ["cell D1: cell A1 has the same heading"]
+
+fn rows_look_like_degrees(rows: Str) -> Bool {
+  look_like_degrees(parse("name,east_m,north_m\n{rows}"))
+}
+
+test rows_look_like_degrees {
+  "a,12,55"                            => false
+  "a,0,0\nb,-0,0.0"                    => false
+  "a,-0.13,51.5\nb,0.12,51.5"          => true
+  "a,0,0\nb,0,4.99999999999999"        => true
+  "a,3.2,0\nb,8.2,1"                   => false
+  "a,0,524283.2\nb,1,524288.2"         => false
+  "a,99999995.000001,0\nb,100000000,0" => true
+}

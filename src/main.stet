@@ -110,6 +110,10 @@ fn run(options: Options) {
   table = load(options.rainfall, table_file.parse)
   places = load(options.areas, areas.parse)
   plans = load(options.storms, text => storms.parse(text, table, places))
+  if plans.any(plan => plan.storm.motion is not none) and areas.look_like_degrees(places) {
+    message = "{options.areas.text()}: the positions look like longitude and latitude, since east_m and north_m each span less than {areas.min_span}. They have to be meters for a storm that moves"
+    fail Failure { outcome: :refused, messages: [message] }
+  }
 
   // A signal cancels the save, which then has a minute to remove what it has written.
   (_, received) =

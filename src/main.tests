@@ -369,7 +369,14 @@ test "each storm's series in each area, and the run list, are the same as a mode
     write_file("rainfall.csv", samples.city_csv)
     write_file("areas.csv", areas_text)
     write_file("storms.csv", storms_text)
-    expect run_command(command).exit_code == 0
+    outcome = run_command(command)
+    if places.any(place => place != places[0])
+        and places.all(a => places.all(b => a.0 - b.0 < 5 and a.1 - b.1 < 5)) {
+      expect outcome == degrees_refused
+      return
+    }
+
+    expect outcome.exit_code == 0
     for path, text in files { expect read_file("rain/{path}") == text }
     expect (read_file("rain/runs.csv") else "").cut('\n').1 == runs
   })
@@ -474,6 +481,28 @@ test "a moving storm over longitude and latitude is refused" with scenarios {
   with_inputs(() => {
     expect run_rows(degrees, "{still_row}\n{moving_row}") == degrees_refused
     expect read_file("rain/runs.csv") is none
+  })
+}
+
+test "a storm that doesn't move may have any positions" with scenarios {
+  with_inputs(() => {
+    expect run_rows(degrees, still_row)
+      == CommandResult { stdout: "still: 19.00 mm in 15 min\nWrote 2 series to rain\n" }
+  })
+}
+
+test "a storm may move over areas that are at one point, or 5 meters apart" with scenarios {
+  with_inputs(() => {
+    expect run_rows("Roof,12,55\nYard,12,{each(55, 60)}", moving_row)
+      == CommandResult { stdout: "moving: 19.00 mm in 15 min\nWrote 2 series to rain\n" }
+  })
+}
+
+test "a mistake in the storms is reported before longitude and latitude are" with scenarios {
+  with_inputs(() => {
+    outcome = run_rows(degrees, "{moving_row}\nuneven,15,10,50,4,,,")
+    expect outcome.exit_code == 1 and outcome.stderr.count("\n") == 1
+    expect outcome.stderr.starts_with("designstorm: storms.csv: cell E3: ")
   })
 }
 
