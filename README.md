@@ -11,6 +11,7 @@ Build it with `stet build`, and try the made-up city in example/:
 It prints:
 
     squall: 32.70 mm in 60 min
+      note: the output step lowers the peak from 128.40 to 96.72 mm/h at Airport
     cloudburst: 52.55 mm in 90 min
     all-day: 106.40 mm in 1440 min
     Wrote 18 series to tmp/rain
@@ -72,9 +73,18 @@ Feed your model `depth_mm`, which adds up exactly. The intensity is rounded.
    speed. Minute 0 of every series is when the storm reaches that first area.
 6. The delayed rain is cut into output steps, taking it as steady within each step of the storm.
 
-**A delay that isn't a whole number of output steps splits the peak between two.** In the example,
-the squall peaks at 128 mm/h at Harbor but 97 mm/h at Airport. To keep the peak, make the output
-step at most half of `step_min`, as the cloudburst does.
+## A lowered peak
+A delay that isn't a whole number of output steps splits the peak between two, and an output step
+that's longer than `step_min` averages it with lighter rain. A pipe that's sized from such a file is
+too small. So if some area's `peak_mm_h` is under 95% of the storm's peak as it's built, the summary
+names the lowest, as it does for the squall:
+
+      note: the output step lowers the peak from 128.40 to 96.72 mm/h at Airport
+
+The note changes no file and no exit code. Other areas may be low too, and `runs.csv` has each one's
+peak. **To keep the peak, make `output_step_min` at most half of `step_min`,** as the cloudburst does.
+That keeps it to within 0.01 mm a step. If `step_min` is 1, or your model needs the step that it has,
+size that area's pipes from a storm that doesn't move and is written in its own step.
 
 ## What's proved, and what's tested
 The proofs about rain start once the inputs have been read, and stop before the series become text.
@@ -102,6 +112,9 @@ The proofs about rain start once the inputs have been read, and stop before the 
 - An area is dry in every step that ends by its delay, or begins after the storm has passed. All of
   a storm's series have the same number of steps, which is the fewest that hold the last area's
   rain.
+- A lowered peak is found exactly when some area's is under 95% of the built storm's, with both
+  rounded as in the run list. It's that of the first area with the lowest. Printing the note, and
+  that rounding, are only tested.
 - Files are written only by a single save of a folder, which isn't allowed to replace one that has
   anything in it.
 

@@ -124,6 +124,12 @@ fn run(options: Options) {
     Console.print(
       "{plan.storm.name}: {units.depth_text(plan.depth())} mm in {plan.storm.minutes} min"
     )
+
+    if plan.lowered_peak() is some(peak) {
+      Console.print(
+        "  note: the output step lowers the peak from {peak.built} to {peak.lowest} mm/h at {places[peak.area].name}"
+      )
+    }
   }
 
   Console.print("Wrote {plans.size * places.size} series to {options.out.text()}")

@@ -14,6 +14,7 @@ const storms_header =
 
 const storms_csv = "{storms_header}\nsquall,40,10,50,10,,270,36\n"
 const command = "--rainfall rainfall.csv --areas areas.csv --storms storms.csv --out rain"
+const lowered = "  note: the output step lowers the peak from"
 
 fn with_inputs(scene: fn()) {
   scenarios.run(
@@ -26,8 +27,10 @@ fn with_inputs(scene: fn()) {
 
 test "a storm crosses two areas" with scenarios {
   with_inputs(() => {
-    expect run_command(command)
-      == CommandResult { stdout: "squall: 27.00 mm in 40 min\nWrote 2 series to rain\n" }
+    expect run_command(command) == CommandResult {
+      stdout: "squall: 27.00 mm in 40 min\n{lowered} 96.00 to 66.00 mm/h at East End\nWrote 2 series to rain\n",
+    }
+
     expect read_file("rain/runs.csv") == """
       storm,area,minutes,years,depth_mm,delay_s,step_min,steps,peak_start_min,peak_mm_h,series,chart
       squall,West,40,10,27.00,0,10,6,10,96.00,series/squall/West.csv,charts/squall/West.svg
@@ -324,19 +327,17 @@ fn gauged(
 
 fn two_places(hundredths: Int) -> Text { "{hundredths / 100}.{(hundredths % 100).zero_pad(2)}" }
 
-fn per_hour(depth: Int, minutes: Int) -> Text {
-  two_places((120 * depth + minutes) / (2 * minutes))
-}
+fn per_hour(depth: Int, minutes: Int) -> Int { (120 * depth + minutes) / (2 * minutes) }
 
 // The model starts from the designed shape, which has claims and tests of its own.
-test "each storm's series in each area, and the run list, are the same as a model's" (
+test "each storm's series in each area, the run list and the summary are the same as a model's" (
   wanted: [Wanted; 2],
   places: [(Near, Near); 3],
 ) with scenarios {
   var areas_text = "name,east_m,north_m\n", storms_text = "{storms_header}\n"
   for at, (east, north) in places { areas_text.add("a{at},{east},{north}\n") }
 
-  var files = Map<Text, Text>(), runs = ""
+  var files = Map<Text, Text>(), runs = "", summary = ""
   for number, storm in wanted {
     Wanted { count, step, output_step, peak, years, is_northbound } = storm
     (minutes, from) = (count * step, if is_northbound { 180 } else { 270 })
@@ -347,12 +348,13 @@ test "each storm's series in each area, and the run list, are the same as a mode
     shape = hyetograph.design(curve, minutes, step, hyetograph.Percent(peak))
     along = places.map(((east, north)) => if is_northbound { north } else { east })
     (first, last) = (along.min() else never, along.max() else never)
+    var peaks = List<Int>()
     for at, meters in along {
       depths = gauged(shape, step, meters - first, last - meters, output_step)
       var text = "start_min,end_min,depth_mm,intensity_mm_h\n", heaviest = 0
       for row, depth in depths {
         text.add(
-          "{row * output_step},{(row + 1) * output_step},{two_places(depth)},{per_hour(depth, output_step)}\n"
+          "{row * output_step},{(row + 1) * output_step},{two_places(depth)},{two_places(per_hour(depth, output_step))}\n"
         )
         if depth > depths[heaviest] { heaviest = row }
       }
@@ -361,7 +363,17 @@ test "each storm's series in each area, and the run list, are the same as a mode
       files["series/{name}.csv"] = text
       runs.add("s{number},a{at},{minutes},{years},{two_places(shape.sum())},{meters - first},")
       runs.add("{output_step},{depths.size},{heaviest * output_step},")
-      runs.add("{per_hour(depths[heaviest], output_step)},series/{name}.csv,charts/{name}.svg\n")
+      runs.add(
+        "{two_places(per_hour(depths[heaviest], output_step))},series/{name}.csv,charts/{name}.svg\n"
+      )
+      peaks.push(per_hour(depths[heaviest], output_step))
+    }
+
+    summary.add("s{number}: {two_places(shape.sum())} mm in {minutes} min\n")
+    (built, lowest) = (per_hour(shape.max() else never, step), peaks.min() else never)
+    if 20 * (built - lowest) > built {
+      area = peaks.find(lowest) else panic("that's one of them")
+      summary.add("{lowered} {two_places(built)} to {two_places(lowest)} mm/h at a{area}\n")
     }
   }
 
@@ -376,7 +388,7 @@ test "each storm's series in each area, and the run list, are the same as a mode
       return
     }
 
-    expect outcome.exit_code == 0
+    expect outcome == CommandResult { stdout: "{summary}Wrote 6 series to rain\n" }
     for path, text in files { expect read_file("rain/{path}") == text }
     expect (read_file("rain/runs.csv") else "").cut('\n').1 == runs
   })
@@ -542,6 +554,56 @@ test "a run is refused just when a storm moves over areas that differ, and by le
       expect outcome == degrees_refused and read_file("rain/runs.csv") is none
     } else {
       expect outcome.exit_code == 0
+    }
+  })
+}
+
+test "a peak that a delay splits gets a note, and one that a short step keeps doesn't"
+    with scenarios {
+  with_inputs(() => {
+    outcome = run_rows(
+      "West,0,0\nMiddle,1500,0\nEast,3000,0",
+      "split,15,10,50,5,,270,36\nkept,15,10,50,5,2,270,36",
+    )
+    expect outcome == CommandResult {
+      stdout: """
+        split: 19.00 mm in 15 min
+          note: the output step lowers the peak from 120.00 to 96.00 mm/h at Middle
+        kept: 19.00 mm in 15 min
+        Wrote 6 series to rain
+
+        """,
+    }
+  })
+}
+
+test "a peak of exactly 95% gets no note, and one just under it does" with scenarios {
+  with_inputs(() => {
+    outcome =
+      run_rows("Dock,0,0\nHill,2700,2690", "edge,15,2,50,5,,270,36\nunder,15,2,50,5,,180,36")
+    expect (read_file("rain/runs.csv") else "").contains(",68.40,series/edge/Hill.csv")
+    expect outcome == CommandResult {
+      stdout: """
+        edge: 11.00 mm in 15 min
+        under: 11.00 mm in 15 min
+          note: the output step lowers the peak from 72.00 to 68.28 mm/h at Hill
+        Wrote 4 series to rain
+
+        """,
+    }
+  })
+}
+
+test "a coarse output step gets a note, which names the first of the areas that tie"
+    with scenarios {
+  with_inputs(() => {
+    expect run_rows("Zoo,3000,0\nAbbey,0,0", "coarse,15,10,50,5,15,,") == CommandResult {
+      stdout: """
+        coarse: 19.00 mm in 15 min
+          note: the output step lowers the peak from 120.00 to 76.00 mm/h at Zoo
+        Wrote 2 series to rain
+
+        """,
     }
   })
 }

@@ -5,7 +5,7 @@ import ./mass_curve { MassCurve, StepCount }
 import ./names { Name }
 import ./rainfall { Grid, Table }
 import ./travel { Motion, Position }
-import ./units { Delay, Depth, Minutes, Years }
+import ./units { Delay, Depth, Minutes, TwoPlaces, Years }
 
 // A storm as the engineer asks for it. It's built in steps of `step`, and written in steps of
 // `output_step`. With no motion, it falls everywhere at once.
@@ -139,4 +139,64 @@ pub fn Plan.series(self, area: Size) -> List<Depth> {
 
   proof @rain.is_exact_between_steps()
   @rain.series(@delays[area], @storm.output_step, @step_count)
+}
+
+// The intensity of the storm's heaviest step, as it's built.
+fn Plan.built_peak(self) -> TwoPlaces {
+  spec totals = @rain.totals
+  claim every at in 1..totals.size {
+    units.intensity(totals[at] - totals[at - 1], @rain.step) <= result
+  }
+
+  claim any at in 1..totals.size {
+    units.intensity(totals[at] - totals[at - 1], @rain.step) == result
+  }
+
+  depths =
+    List.filled_by(@rain.totals.size - 1, at => Depth(@rain.totals[at + 1] - @rain.totals[at]))
+  peak_intensity(depths, @rain.step)
+}
+
+// The intensity of the heaviest step at one area, as the run list gives it.
+fn Plan.peak_at(self, area: Size) -> TwoPlaces {
+  require area < @delays.size
+
+  peak_intensity(@series(area), @storm.output_step)
+}
+
+fn peak_intensity(depths: [Depth], step: Minutes) -> TwoPlaces {
+  require not depths.is_empty()
+  claim every depth in depths { units.intensity(depth, step) <= result }
+  claim any depth in depths { units.intensity(depth, step) == result }
+
+  units.intensity(depths.max() else never, step)
+}
+
+// A storm's peak as it's built, and the lowest of its areas' peaks, in millimeters an hour.
+pub data LoweredPeak { built: TwoPlaces, lowest: TwoPlaces, area: Size }
+
+// Returns none unless some area's series peaks more than 5% below the storm as it's built.
+pub fn Plan.lowered_peak(self) -> LoweredPeak? {
+  claim (result is none)
+    == every area in 0..@delays.size { 100 * @peak_at(area).units >= 95 * @built_peak().units }
+
+  // It names the first of the areas with the lowest peak.
+  claim if result is some(found) {
+    found.built == @built_peak()
+      and found.area < @delays.size
+      and found.lowest == @peak_at(found.area)
+      and every area in 0..@delays.size {
+        if area < found.area {
+          @peak_at(area) > found.lowest
+        } else {
+          @peak_at(area) >= found.lowest
+        }
+      }
+  }
+
+  built = @built_peak()
+  peaks = List.filled_by(@delays.size, area => @peak_at(area))
+  area = peaks.find_min_by(peak => peak) else panic("a storm has at least one area")
+  if peaks[area] * 100 >= built * 95 { return none }
+  LoweredPeak { built, lowest: peaks[area], area }
 }

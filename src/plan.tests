@@ -96,3 +96,10 @@ test "an output step of half the storm's keeps the peak, whatever the delay" (
   delayed = city_plan(count, 2 * output_step, output_step, [0, east]).series(1).max() else never
   expect (2 * delayed - designed).abs() <= 2
 }
+
+test "areas tie for the lowest peak if the run list gives them the same one" {
+  // A little of the second area's rain falls in the next day's step.
+  plan = city_plan(12, 120, 1440, [0, 60])
+  expect plan.series(0).max() != plan.series(1).max()
+  expect plan.lowered_peak()?.area == 0
+}
