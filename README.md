@@ -65,7 +65,8 @@ Feed your model `depth_mm`, which adds up exactly. The intensity is rounded.
 ## How a storm is made
 1. The table is interpolated: against the logarithm of the return period, and then log-log against
    duration.
-2. Each step holds what a storm one step longer would add (the alternating block method).
+2. Each step holds what a storm one step longer would add (the alternating block method). The last
+   ones also take up the rounding of the storm's depth.
 3. The heaviest step goes at the peak, and the rest on either side of it in falling order.
 4. The steps are rounded to hundredths, and what's left over from each is carried into the next. So
    rain that's lighter than 0.01 mm a step comes as 0.01 mm every few steps.

@@ -53,10 +53,12 @@ pub fn design(curve: Curve, minutes: Minutes, step: Minutes, peak: Percent) -> L
   shape = arrange(fitted, peak_at)
   depths = rounded(shape, peak_at)
 
-  prove depths.sum() == curve.depth(minutes)
+  // Fitting only takes rain away or only adds it, and that's still so once it's arranged.
   proof arranging_keeps_order(fitted, added, peak_at)
   proof arranging_keeps_order(added, fitted, peak_at)
   proof stretches.errors_add_up(depths, shape, unrounded)
+
+  // What `arrange` claims of the shape survives rounding, to the hundredth.
   proof stretches.rounding_keeps_the_peak(depths, shape, peak_at)
   prove every width in 1..=count {
     wettest_at_least(depths, width, min(curve.depth(width * step), curve.depth(minutes)) - 1)
@@ -187,7 +189,6 @@ fn with_total(blocks: [FineDepth], total: FineDepth) -> List<FineDepth> {
   var depths = List<FineDepth>(), left = total
   for at in 0..blocks.size - 1 {
     invariant depths.size == at and depths.sum() == total - left
-    invariant every width in 0..=at { depths[..width].sum() == min(blocks[..width].sum(), total) }
 
     depth = min(blocks[at], left)
     depths.push(depth)

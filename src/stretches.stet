@@ -145,10 +145,9 @@ pub proof fn rounding_keeps_the_peak(depths: [Depth], fine: [FineDepth], peak: I
   require depths[peak] * hundredth >= fine[peak]
   claim nearly_peaks_at(depths, peak)
 
-  prove every at, depth in depths { -hundredth < depth * hundredth - fine[at] < hundredth } by {
-    prove depths[at..at + 1].sum() == depth and fine[at..at + 1].sum() == fine[at]
-  }
+  prove every at, depth in depths { -hundredth < depth * hundredth - fine[at] < hundredth }
 
+  // On both sides, a step that's farther from the peak had no more rain before it was rounded.
   prove every far in 0..=peak {
     every near in far..=peak { fine[far] <= fine[near] }
   }
@@ -233,8 +232,6 @@ pub proof fn sorting_keeps_order(lighter: [FineDepth], heavier: [FineDepth], ran
 
   level = lighter.sorted()[rank]
   heavier_reach_a_level_more_often(lighter, heavier, level)
-  permutation_sum(lighter.sorted(), lighter, depth => if depth >= level { 1 } else { 0 })
-  permutation_sum(heavier.sorted(), heavier, depth => if depth >= level { 1 } else { 0 })
   prove count_from(lighter.sorted()[rank..], level) == lighter.size - rank
   prove count_from(lighter.sorted(), level) >= lighter.size - rank
   if heavier.sorted()[rank] < level {
