@@ -105,7 +105,7 @@ The proofs about rain start once the inputs have been read, and stop before the 
   - For each of the table's durations that's a whole number of steps and fits in the storm, the
     wettest stretch of that length has at least the table's depth at the storm's rarity.
   - That stretch has exactly that depth, unless some step beyond that duration adds more than one
-    within it, before they're rounded. Then it's over by at most that difference for each of its
+    within it, as item 2 above leaves them. Then it's over by at most that difference for each of its
     steps, with the sum rounded up to a hundredth.
 - Every area gets that storm, later by its own delay: at the end of each output step, its total so
   far is the storm's, to the nearest hundredth. If the step is kept and the delay is a whole number

@@ -84,8 +84,8 @@ test "for any table, the wettest stretch has the heaviest of what each step adds
   for width in 1..=count {
     rain = wettest(depths, width) else panic("the storm is that long")
 
-    // That's a hundredth for rounding the steps, and half of one for rounding the storm's depth.
-    expect (F64(rain) - added.last_items(width).sum()).abs() <= 1.5
+    // That's a hundredth for the steps, half of one for the storm's depth, and a little for floats.
+    expect (F64(rain) - added.last_items(width).sum()).abs() <= 1.5001
   }
 }
 
