@@ -16,10 +16,15 @@ None.
    the table's depth. For lengths between rows, it's at most 0.01 mm short.
 6. Every area gets the same storm, later by its own delay. It has no rain before the storm reaches
    it or after it has passed, and all of a storm's series share one clock.
-7. I get a whole set of files or none, and nothing of mine is overwritten.
+7. I get a whole set of files or none, SWMM's included, and nothing of mine is overwritten.
 8. If a series peaks more than 5% below its storm as built, the summary says so.
 9. However short the step, rounding never moves more than 0.02 mm into or out of any stretch of a
    built storm.
+10. In every SWMM rain file, each gage gets exactly its own area's rain: over each step of a series,
+    placed at its storm's beginning, the lines add up to that step's `depth_mm`, and there's no other
+    rain.
+11. In the joint simulation, every storm gets its full dry hours, at every gage, before the next
+    begins or the simulation ends.
 
 ## Other rules
 The owner has settled these:
@@ -33,6 +38,7 @@ The owner has settled these:
 - No areal reduction is made.
 - A row may leave off its last blank cells.
 - Delays are exact to the second, and aren't rounded to whole steps, even though that splits a peak.
+- SWMM's calendar is Gregorian, with no daylight saving, and midnight is 00:00.
 
 The rest:
 - A table's rows and columns may come in any order, and equal depths are accepted. Only neighboring
@@ -61,7 +67,14 @@ The rest:
 - A row with text to the right of the last heading, or with more commas than the headings' row, is
   refused, since that's how a decimal comma looks.
 - The first input file with a mistake stops the run. Each of its bad rows is reported once.
-  Positions that look like longitude and latitude are only refused after all three files have passed.
+  Positions that look like longitude and latitude are only refused after all three files have passed,
+  and a joint simulation that ends after 9999 only after that.
+- Two areas that would share a SWMM gage are a mistake in the areas' file, and only with `--swmm`.
+- The joint simulation may end as late as 9999-12-31 23:59. The midnight after that is refused.
+- A storm's steps in the joint simulation count from its own beginning. If the joint step doesn't
+  divide a day, they needn't line up with an earlier storm's.
+- The note about a lowered peak is about the series. The joint simulation's shorter steps may keep
+  more of the peak, and never less.
 - The folder above the output has to exist, and the output can't be a link or `.`. An empty output
   folder is swapped for a new one, which doesn't keep its group or its access list.
 - Ctrl-C, SIGTERM or SIGHUP removes the unfinished files. A kill, a second Ctrl-C or a power cut
