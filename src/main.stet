@@ -5,11 +5,14 @@ import io
 import sockets
 import system
 import ./areas { Area }
+import ./calendar
 import ./charts
 import ./plan { Plan }
 import ./report { RunList }
 import ./sheet { Refusal }
+import ./simulation { DryHours, Simulation }
 import ./storms
+import ./swmm
 import ./table_file
 import ./units
 
@@ -27,14 +30,32 @@ data Options {
   areas: cli.File,  // CSV with name, east_m, north_m
   // CSV with name, minutes, years, peak_percent, step_min, output_step_min, from_degrees, speed_kmh
   storms: cli.File,
-  out: cli.File,  // where to write, which has to be new or empty
-}
+  out: cli.File,         // where to write, which has to be new or empty
+  swmm: Start?,          // write SWMM's files too, starting at a time such as 2027-06-01T08:00
+  dry_hours: DryHours?,  // how long the drains get to empty after a storm (24 if left out)
+} where dry_hours is none or swmm is not none, "--dry-hours needs --swmm"
 
 Options is cli.Cli {
   rainfall as "--rainfall FILE",
   areas as "--areas FILE",
   storms as "--storms FILE",
-  out as "--out FOLDER"
+  out as "--out FOLDER",
+  swmm as "--swmm START",
+  dry_hours as "--dry-hours N"
+}
+
+const default_dry_hours = 24
+
+data Start { time: calendar.Time }
+
+Start is Shown {
+  fn text(self) -> Text { calendar.text(@time).replace(" ", "T") }
+}
+
+Start is FromText {
+  misfit = "must be a real date and time from 1900 on, written as 2027-06-01T08:00"
+
+  fn read(text: Str) -> Start? { Start { time: try calendar.parse(text) } }
 }
 
 table Outcome | exit_code: u8 {
@@ -57,7 +78,7 @@ fn load<T: Owned>(file: cli.File, parse: fn(Str) -> T fails Refusal) -> T {
 }
 
 // The folder appears whole or not at all, so a model can't be run on a mix of old and new rain.
-fn save(folder: cli.File, plans: [Plan], places: [Area]) {
+fn save(folder: cli.File, plans: [Plan], places: [Area], joint: Simulation?) {
   options = system.TreeOptions {
     max_total_bytes: Size.largest(),
     max_entries: Size.largest(),
@@ -65,11 +86,10 @@ fn save(folder: cli.File, plans: [Plan], places: [Area]) {
     allow_empty_target: true,
   }
 
-  file_trees.save_tree_with(
-    folder.path(),
-    options,
-    (edit tree) => add_files(edit tree, plans, places),
-  ) catch e {
+  file_trees.save_tree_with(folder.path(), options, (edit tree) => {
+    add_files(edit tree, plans, places)
+    if joint is some(simulation) { add_swmm_files(edit tree, simulation) }
+  }) catch e {
     // There's nothing to report after a signal, and the program ends by it.
     if e.code == "canceled" { fail Failure { outcome: :unwritable, messages: [] } }
 
@@ -104,7 +124,20 @@ fn add_files(edit tree: TreeWriter, plans: [Plan], places: [Area]) {
   add_file(edit tree, report.run_list_path, runs.take_text())
 }
 
+fn add_swmm_files(edit tree: TreeWriter, joint: Simulation) {
+  add_file(edit tree, swmm.times_path, swmm.times_csv(joint))
+}
+
 fn add_file(edit tree: TreeWriter, path: Str, text: Str) { tree.add_file(path, add => add(text)) }
+
+// Returns none unless SWMM's files are wanted.
+fn joint_simulation(options: Options, plans: [Plan]) -> Simulation? {
+  start = try options.swmm
+  Simulation(plans, start.time, options.dry_hours else default_dry_hours) catch _ {
+    message = "the SWMM simulation of all the storms would end after the year 9999"
+    fail Failure { outcome: :refused, messages: [message] }
+  }
+}
 
 fn run(options: Options) {
   table = load(options.rainfall, table_file.parse)
@@ -115,12 +148,14 @@ fn run(options: Options) {
     fail Failure { outcome: :refused, messages: [message] }
   }
 
+  joint = joint_simulation(options, plans)
+
   // A signal cancels the save, which then has a minute to remove what it has written.
   (_, received) =
-    sockets.until_signal([:int, :term, :hup], 1m, () => save(options.out, plans, places))
+    sockets.until_signal([:int, :term, :hup], 1m, () => save(options.out, plans, places, joint))
   if received is some(signal) { Signals.exit_with_signal(signal) }
 
-  for plan in plans {
+  for at, plan in plans {
     Console.print(
       "{plan.storm.name}: {units.depth_text(plan.depth())} mm in {plan.storm.minutes} min"
     )
@@ -130,9 +165,17 @@ fn run(options: Options) {
         "  note: the output step lowers the peak from {peak.built} to {peak.lowest} mm/h at {places[peak.area].name}"
       )
     }
+
+    if joint is some(simulation) {
+      times = simulation.runs[at]
+      Console.print("  swmm: {calendar.text(times.begin)} to {calendar.text(times.end)}")
+    }
   }
 
   Console.print("Wrote {plans.size * places.size} series to {options.out.text()}")
+  if joint is some(simulation) {
+    Console.print("SWMM step for all storms: {simulation.step} min")
+  }
 }
 
 fn main() -> u8 {

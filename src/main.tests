@@ -607,3 +607,141 @@ test "a coarse output step gets a note, which names the first of the areas that 
     }
   })
 }
+
+const day_rainfall_csv = "{steep_rainfall_csv}1440,48,72\n"
+const two_areas = "West,0,0\nOld Town,3000,0"
+const squall_row = "squall,15,10,50,5,,270,36"
+
+fn run_with(options: Str, area_rows: Str, storm_rows: Str) -> CommandResult {
+  write_file("rainfall.csv", day_rainfall_csv)
+  write_file("areas.csv", "name,east_m,north_m\n{area_rows}\n")
+  write_file("storms.csv", "{storms_header}\n{storm_rows}\n")
+  run_command("{command} {options}".trim())
+}
+
+test "a storm's run lasts to the end of its series, and then a day" with scenarios {
+  with_inputs(() => {
+    expect run_with("--swmm 2027-06-01T08:00", two_areas, squall_row) == CommandResult {
+      stdout: """
+        squall: 19.00 mm in 15 min
+          swmm: 2027-06-01 08:00 to 2027-06-02 08:20
+        Wrote 2 series to rain
+        SWMM step for all storms: 5 min
+
+        """,
+    }
+  })
+}
+
+test "storms with different steps share one, and each run is as long as it is alone"
+    with scenarios {
+  with_inputs(() => {
+    storm_rows = "coarse,15,10,50,5,6,,\nhour,60,2,50,10,,270,18\nall day,1440,10,50,1440,,,"
+    expect run_with("--swmm 2028-02-27T23:50", two_areas, storm_rows) == CommandResult {
+      stdout: """
+        coarse: 19.00 mm in 15 min
+          note: the output step lowers the peak from 120.00 to 104.00 mm/h at West
+          swmm: 2028-02-27 23:50 to 2028-02-29 00:08
+        hour: 20.00 mm in 60 min
+          swmm: 2028-02-29 23:50 to 2028-03-02 01:00
+        all day: 72.00 mm in 1440 min
+          swmm: 2028-03-02 23:50 to 2028-03-04 23:50
+        Wrote 6 series to rain
+        SWMM step for all storms: 2 min
+
+        """,
+    }
+
+    expect read_file("rain/swmm/_all.csv") == """
+      storm,start,end
+      coarse,2028-02-27 23:50,2028-02-29 00:08
+      hour,2028-02-29 23:50,2028-03-02 01:00
+      all day,2028-03-02 23:50,2028-03-04 23:50
+
+      """
+  })
+}
+
+test "a storm may begin just as the last run ends, and otherwise waits for the start's time of day"
+    with scenarios {
+  with_inputs(() => {
+    storm_rows = "still,60,10,50,15,,,\nmoving,60,10,50,5,,90,36\nlast,60,2,50,10,,,"
+    expect run_with("--swmm 2027-12-30T08:00 --dry-hours 23", two_areas, storm_rows)
+      == CommandResult {
+        stdout: """
+          still: 32.00 mm in 60 min
+            swmm: 2027-12-30 08:00 to 2027-12-31 08:00
+          moving: 32.00 mm in 60 min
+            swmm: 2027-12-31 08:00 to 2028-01-01 08:05
+          last: 20.00 mm in 60 min
+            swmm: 2028-01-02 08:00 to 2028-01-03 08:00
+          Wrote 6 series to rain
+          SWMM step for all storms: 5 min
+
+          """,
+      }
+  })
+}
+
+test "a run with no dry hours may end at midnight, in a century that has no leap day"
+    with scenarios {
+  with_inputs(() => {
+    storm_rows = "a,60,2,50,60,,,\nb,1440,2,50,90,,,"
+    expect run_with("--swmm 2100-02-28T23:00 --dry-hours 0", two_areas, storm_rows)
+      == CommandResult {
+        stdout: """
+          a: 20.00 mm in 60 min
+            swmm: 2100-02-28 23:00 to 2100-03-01 00:00
+          b: 48.00 mm in 1440 min
+            swmm: 2100-03-01 23:00 to 2100-03-02 23:00
+          Wrote 4 series to rain
+          SWMM step for all storms: 30 min
+
+          """,
+      }
+  })
+}
+
+test "a start that isn't a real time exits with 2" with scenarios {
+  with_inputs(() => {
+    start = each("2027-02-29T08:00", "1899-12-31T23:59", "2027-06-01T08:00:00")
+    outcome = run_with("--swmm {start}", two_areas, squall_row)
+    expect outcome.exit_code == 2 and outcome.stdout == "" and outcome.stderr.contains("--swmm")
+    expect read_file("rain/runs.csv") is none
+  })
+}
+
+test "the dry hours are a whole number up to a year's, and need --swmm" with scenarios {
+  with_inputs(() => {
+    start = "--swmm 2027-06-01T08:00"
+    options = each("--dry-hours 24", "{start} --dry-hours {each("-1", "8761", "1.5", "day")}")
+    outcome = run_with(options, two_areas, squall_row)
+    expect outcome.exit_code == 2 and outcome.stderr.contains("--dry-hours")
+    expect read_file("rain/runs.csv") is none
+
+    expect run_with("{start} --dry-hours 8760", two_areas, squall_row).stdout
+      .contains("  swmm: 2027-06-01 08:00 to 2028-05-31 08:20\n")
+  })
+}
+
+const too_late = CommandResult {
+  exit_code: 1,
+  stderr: "designstorm: the SWMM simulation of all the storms would end after the year 9999\n",
+}
+
+test "a simulation has to end by the last minute of 9999" with scenarios {
+  with_inputs(() => {
+    expect run_with("--swmm 9999-12-30T08:00", two_areas, "{squall_row}\nsecond,15,2,50,5,,,")
+      == too_late
+    expect run_with("--swmm 9999-12-30T23:40", two_areas, squall_row) == too_late
+    expect read_file("rain/runs.csv") is none
+    expect run_with("--swmm 9999-12-30T23:39", two_areas, squall_row).stdout
+      .contains(" to 9999-12-31 23:59\n")
+  })
+}
+
+test "longitude and latitude are reported before an end after 9999 is" with scenarios {
+  with_inputs(() => {
+    expect run_with("--swmm 9999-12-31T08:00", degrees, moving_row) == degrees_refused
+  })
+}

@@ -113,6 +113,9 @@ pub fn Plan.new(take storm: Storm, table: Table, positions: [Position]) -> Plan 
 
 pub fn Plan.depth(self) -> Depth { @rain.depth() }
 
+// From minute 0 to the end of the series' last step.
+pub fn Plan.series_minutes(self) -> Int { @step_count * @storm.output_step }
+
 // The rain in each output step at one area, which is given by its place in the list of positions.
 pub fn Plan.series(self, area: Size) -> List<Depth> {
   require area < @delays.size
