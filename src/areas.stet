@@ -8,18 +8,31 @@ pub const min_span = 5.0
 
 pub data Area { name: Name, position: Position }
 
+// The name of an area's rain gage in SWMM, where a space would end it.
+pub fn gage_name(area_name: Str) -> Text { area_name.replace(" ", "_") }
+
 // Other columns are ignored, since an export from a map usually has many.
-pub fn parse(text: Str) -> List<Area> {
+pub fn parse(text: Str, needs_gages: Bool = false) -> List<Area> {
   source = Sheet.parse(text)
   name = source.column("name")
   east = source.column("east_m")
   north = source.column("north_m")
 
-  var used = Names()
-  source.read_rows(row => Area {
-    name: used.add(row.cell(name)),
-    position: Position { east: meters(row.cell(east)), north: meters(row.cell(north)) },
+  var used = Names(), gages = Names()
+  source.read_rows(row => {
+    area_name = used.add(row.cell(name))
+    if needs_gages { add_gage(edit gages, row.cell(name)) }
+    Area {
+      name: area_name,
+      position: Position { east: meters(row.cell(east)), north: meters(row.cell(north)) },
+    }
   })
+}
+
+fn add_gage(edit gages: Names, cell: Cell) {
+  if gages.reserve(gage_name(cell.text), cell) is some(first) {
+    fail cell.refusal("cell {first} has the same name as a SWMM gage, where each space becomes _")
+  }
 }
 
 fn meters(cell: Cell) -> Meters {

@@ -1,5 +1,5 @@
-fn problems(text: Str) -> List<Text> {
-  _ = parse(text) catch refused { return refused.problems }
+fn problems(text: Str, needs_gages: Bool = false) -> List<Text> {
+  _ = parse(text, needs_gages) catch refused { return refused.problems }
   []
 }
 
@@ -11,6 +11,14 @@ test "columns are found by name, and others are ignored" {
 test "two areas can't share a file" {
   expect problems("name,east_m,north_m\nMölle,0,0\nMÖLLE,1,1\n")
     == ["cell A3: cell A2 has the same name"]
+}
+
+test "two areas can't share a gage, and that's reported along with the other bad rows" {
+  text = "name,east_m,north_m\nÖ a_b,0,0\nÖ  a b,0,0\nö_A B,0,0\nÖ A_B,0,0\n"
+  expect problems(text, needs_gages: true) == [
+    "cell A4: cell A2 has the same name as a SWMM gage, where each space becomes _",
+    "cell A5: cell A2 has the same name",
+  ]
 }
 
 test "a position has to be a number" {

@@ -88,7 +88,7 @@ fn save(folder: cli.File, plans: [Plan], places: [Area], joint: Simulation?) {
 
   file_trees.save_tree_with(folder.path(), options, (edit tree) => {
     add_files(edit tree, plans, places)
-    if joint is some(simulation) { add_swmm_files(edit tree, simulation) }
+    if joint is some(simulation) { add_swmm_files(edit tree, simulation, places) }
   }) catch e {
     // There's nothing to report after a signal, and the program ends by it.
     if e.code == "canceled" { fail Failure { outcome: :unwritable, messages: [] } }
@@ -124,8 +124,17 @@ fn add_files(edit tree: TreeWriter, plans: [Plan], places: [Area]) {
   add_file(edit tree, report.run_list_path, runs.take_text())
 }
 
-fn add_swmm_files(edit tree: TreeWriter, joint: Simulation) {
+fn add_swmm_files(edit tree: TreeWriter, joint: Simulation, places: [Area]) {
+  for at, plan in joint.plans {
+    add_simulation(edit tree, joint.alone(at), plan.storm.name, places)
+  }
+
+  add_simulation(edit tree, joint, swmm.joint_name, places)
   add_file(edit tree, swmm.times_path, swmm.times_csv(joint))
+}
+
+fn add_simulation(edit tree: TreeWriter, simulation: Simulation, name: Str, places: [Area]) {
+  add_file(edit tree, swmm.input_path(name), swmm.input_text(simulation, name, places))
 }
 
 fn add_file(edit tree: TreeWriter, path: Str, text: Str) { tree.add_file(path, add => add(text)) }
@@ -141,7 +150,7 @@ fn joint_simulation(options: Options, plans: [Plan]) -> Simulation? {
 
 fn run(options: Options) {
   table = load(options.rainfall, table_file.parse)
-  places = load(options.areas, areas.parse)
+  places = load(options.areas, text => areas.parse(text, needs_gages: options.swmm is not none))
   plans = load(options.storms, text => storms.parse(text, table, places))
   if plans.any(plan => plan.storm.motion is not none) and areas.look_like_degrees(places) {
     message = "{options.areas.text()}: the positions look like longitude and latitude, since east_m and north_m each span less than {areas.min_span}. They have to be meters for a storm that moves"

@@ -745,3 +745,55 @@ test "longitude and latitude are reported before an end after 9999 is" with scen
     expect run_with("--swmm 9999-12-31T08:00", degrees, moving_row) == degrees_refused
   })
 }
+
+test "each storm has the lines to paste into a model, and so do all of them together"
+    with scenarios {
+  with_inputs(() => {
+    storm_rows = "all day,1440,10,50,1440,,,\n{squall_row}"
+    expect run_with("--swmm 2027-06-01T08:00", two_areas, storm_rows).exit_code == 0
+    expect read_file("rain/swmm/squall.inp") == """
+      [OPTIONS]
+      START_DATE 06/01/2027
+      START_TIME 08:00
+      REPORT_START_DATE 06/01/2027
+      REPORT_START_TIME 08:00
+      END_DATE 06/02/2027
+      END_TIME 08:20
+
+      [RAINGAGES]
+      West VOLUME 0:05 1.0 FILE "squall.dat" West MM
+      Old_Town VOLUME 0:05 1.0 FILE "squall.dat" Old_Town MM
+
+      """
+    expect (read_file("rain/swmm/all day.inp") else "").ends_with(
+      "\nOld_Town VOLUME 24:00 1.0 FILE \"all day.dat\" Old_Town MM\n"
+    )
+    expect read_file("rain/swmm/_all.inp") == """
+      [OPTIONS]
+      START_DATE 06/01/2027
+      START_TIME 08:00
+      REPORT_START_DATE 06/01/2027
+      REPORT_START_TIME 08:00
+      END_DATE 06/04/2027
+      END_TIME 08:20
+
+      [RAINGAGES]
+      West VOLUME 0:05 1.0 FILE "_all.dat" West MM
+      Old_Town VOLUME 0:05 1.0 FILE "_all.dat" Old_Town MM
+
+      """
+  })
+}
+
+test "areas that would share a gage are refused, but only with --swmm" with scenarios {
+  with_inputs(() => {
+    area_rows = "Old Town,0,0\nWest,1500,0\nold_town,3000,0"
+    expect run_with("--swmm 2027-06-01T08:00", area_rows, still_row) == CommandResult {
+      exit_code: 1,
+      stderr: "designstorm: areas.csv: cell A4: cell A2 has the same name as a SWMM gage, where each space becomes _\n",
+    }
+
+    expect run_with("", area_rows, still_row)
+      == CommandResult { stdout: "still: 19.00 mm in 15 min\nWrote 3 series to rain\n" }
+  })
+}

@@ -32,11 +32,18 @@ pub fn Names.add(edit self, cell: Cell) -> Name {
   name = Name.of(cell.text) else fail cell.expected(
     "a name that suits a file (a letter or digit, then those or spaces or - _ . up to {max_bytes} bytes, with no . at the end)"
   )
+  if @reserve(name, cell) is some(first) { fail cell.refusal("cell {first} has the same name") }
+
+  name
+}
+
+// Keeps the name for this cell, or else returns the address of the one that has it, in any case.
+pub fn Names.reserve(edit self, name: Str, cell: Cell) -> Text? {
   key = unicode.name_key(name)
-  if @used.get(key) is some(first) { fail cell.refusal("cell {first} has the same name") }
+  if @used.get(key) is some(first) { return first }
 
   @used[key] = cell.address()
-  name
+  none
 }
 
 expect ["A", "12", "Östra Å-2", "O\u{308}stra", "2.5_yr", "東区"].all(text => is_name(text))

@@ -48,6 +48,15 @@ fn common_step(plans: [Plan]) -> Minutes {
   step
 }
 
+// One of the storms by itself, from the same start and in its own output step.
+pub fn Simulation.alone(self, storm: Size) -> Simulation {
+  require storm < @plans.size
+
+  Simulation(@plans[storm..storm + 1], @runs[0].begin, @dry_hours) catch _ {
+    panic("a storm alone ends no later than it does among the others")
+  }
+}
+
 pub fn Simulation.whole_run(self) -> Run {
   Run { begin: @runs[0].begin, end: @runs[@runs.size - 1].end }
 }
