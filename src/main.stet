@@ -134,6 +134,7 @@ fn add_swmm_files(edit tree: TreeWriter, joint: Simulation, places: [Area]) {
 }
 
 fn add_simulation(edit tree: TreeWriter, simulation: Simulation, name: Str, places: [Area]) {
+  tree.add_file(swmm.rain_path(name), add => swmm.write_rain(simulation, places, add))
   add_file(edit tree, swmm.input_path(name), swmm.input_text(simulation, name, places))
 }
 

@@ -797,3 +797,43 @@ test "areas that would share a gage are refused, but only with --swmm" with scen
       == CommandResult { stdout: "still: 19.00 mm in 15 min\nWrote 3 series to rain\n" }
   })
 }
+
+test "a rain file has each step with rain, area by area and then by time" with scenarios {
+  with_inputs(() => {
+    storm_rows = "{squall_row}\nblock,10,2,50,10,,,"
+    expect run_with("--swmm 2027-12-31T23:50", two_areas, storm_rows).exit_code == 0
+    expect read_file("rain/swmm/block.dat")
+      == "West 2027 12 31 23 50 9.00\nOld_Town 2027 12 31 23 50 9.00\n"
+    expect read_file("rain/swmm/_all.dat") == """
+      West 2027 12 31 23 50 3.00
+      West 2027 12 31 23 55 10.00
+      West 2028 01 01 00 00 6.00
+      West 2028 01 02 23 50 4.50
+      West 2028 01 02 23 55 4.50
+      Old_Town 2027 12 31 23 55 3.00
+      Old_Town 2028 01 01 00 00 10.00
+      Old_Town 2028 01 01 00 05 6.00
+      Old_Town 2028 01 02 23 50 4.50
+      Old_Town 2028 01 02 23 55 4.50
+
+      """
+  })
+}
+
+test "--swmm adds its files, even the joint ones for a single storm, and changes no other"
+    with scenarios {
+  with_inputs(() => {
+    expect run_command(command.replace("--out rain", "--out plain")).exit_code == 0
+    expect run_command("{command} --swmm 2027-06-01T08:00").exit_code == 0
+    var files = files_in("rain")
+    for name in ["squall.dat", "squall.inp", "_all.dat", "_all.inp", "_all.csv"] {
+      expect files.swap_remove("swmm/{name}") is not none
+    }
+
+    expect files == files_in("plain")
+  })
+}
+
+test "whatever fails, SWMM's files are part of the whole set or none" with scenarios {
+  with_inputs(() => scenarios.check_all_or_nothing("{command} --swmm 2027-06-01T08:00"))
+}

@@ -144,6 +144,13 @@ pub fn Plan.series(self, area: Size) -> List<Depth> {
   @rain.series(@delays[area], @storm.output_step, @step_count)
 }
 
+// One area's rain as if the output step were `step`. It isn't padded to the last area's length.
+pub fn Plan.series_in(self, area: Size, step: Minutes) -> List<Depth> {
+  require area < @delays.size
+
+  @rain.series(@delays[area], step, @rain.steps_needed(@delays[area], step))
+}
+
 // The intensity of the storm's heaviest step, as it's built.
 fn Plan.built_peak(self) -> TwoPlaces {
   spec totals = @rain.totals

@@ -1,7 +1,7 @@
 // Plays storms one after another on the calendar, as a drainage model will run them.
 import ./calendar { Time, minutes_in_day }
 import ./plan { Plan }
-import ./units { Minutes }
+import ./units { Depth, Minutes }
 
 // How long the drains get to empty after a storm.
 pub type DryHours = Int where 0 <= it <= 8760
@@ -59,4 +59,21 @@ pub fn Simulation.alone(self, storm: Size) -> Simulation {
 
 pub fn Simulation.whole_run(self) -> Run {
   Run { begin: @runs[0].begin, end: @runs[@runs.size - 1].end }
+}
+
+// The rain in the step that begins at `time`.
+pub data Reading { time: Time, depth: Depth }
+
+// What one area's gage records during one storm, leaving out the dry steps.
+pub fn Simulation.readings(self, storm: Size, area: Size) -> List<Reading> {
+  require storm < @plans.size and area < @plans[storm].delays.size
+
+  var readings = List<Reading>()
+  for at, depth in @plans[storm].series_in(area, @step) {
+    if depth > 0 {
+      readings.push(Reading { time: @runs[storm].begin + at * @step, depth })
+    }
+  }
+
+  readings
 }

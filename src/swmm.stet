@@ -1,7 +1,8 @@
 // The text of the files for SWMM, the drainage model.
 import ./areas { Area }
 import ./calendar { DateTime }
-import ./simulation { Simulation }
+import ./simulation { Reading, Simulation }
+import ./units
 
 // What the joint simulation's files are called. No storm's name begins with _.
 pub const joint_name = "_all"
@@ -9,6 +10,8 @@ pub const joint_name = "_all"
 pub const times_path = "swmm/{joint_name}.csv"
 
 pub fn input_path(name: Str) -> Text { "swmm/{name}.inp" }
+
+pub fn rain_path(name: Str) -> Text { "swmm/{rain_file(name)}" }
 
 fn rain_file(name: Str) -> Text { "{name}.dat" }
 
@@ -30,6 +33,22 @@ pub fn input_text(simulation: Simulation, name: Str, places: [Area]) -> Text {
   }
 
   text
+}
+
+// Passes a rain file to `add` in pieces, since the joint one has the rain of every series.
+pub fn write_rain<E>(simulation: Simulation, places: [Area], add: fn([u8]) fails E) {
+  for at, area in places {
+    gage = areas.gage_name(area.name)
+    for storm in 0..simulation.plans.size {
+      for reading in simulation.readings(storm, at) { add(rain_line(gage, reading)) }
+    }
+  }
+}
+
+fn rain_line(gage: Str, reading: Reading) -> Text {
+  DateTime { year, month, day, hour, minute } = DateTime.of(reading.time)
+  when = "{year} {month.zero_pad(2)} {day.zero_pad(2)} {hour.zero_pad(2)} {minute.zero_pad(2)}"
+  "{gage} {when} {units.depth_text(reading.depth)}\n"
 }
 
 // Says where each storm is in the results. No name has a comma or a quote.
