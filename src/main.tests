@@ -205,6 +205,7 @@ type Milliseconds = Int where 0 <= it <= 100  // A run takes about 70 on the sim
 test "a run that's asked to stop at any moment leaves a whole set of files, or no trace" (
   stop: Stop,
   after: Milliseconds,
+  has_swmm: Bool,
 ) with scenarios {
   (signal, code): (unix.SignalKind, Int) = match stop {
     :int => (:int, 130)
@@ -212,11 +213,18 @@ test "a run that's asked to stop at any moment leaves a whole set of files, or n
     :hup => (:hup, 129)
   }
 
+  // SWMM's files make a run almost twice as long.
+  (line, file_count, wait) = if has_swmm {
+    ("{command} --swmm 2027-06-01T08:00", 11, 2 * after)
+  } else {
+    (Text(command), 6, after)
+  }
+
   with_inputs(() => {
-    expect run_command(command.replace("--out rain", "--out whole")).exit_code == 0
+    expect run_command(line.replace("--out rain", "--out whole")).exit_code == 0
     before = names_on_disk()
-    process = scenarios.start_command(command)
-    scenarios.wait(Duration.from_ms(after))
+    process = scenarios.start_command(line)
+    scenarios.wait(Duration.from_ms(wait))
     process.signal(signal)
     exit_code = process.wait_for_exit(1m)
     expect process.stderr() == ""
@@ -226,7 +234,7 @@ test "a run that's asked to stop at any moment leaves a whole set of files, or n
       // The signal came too late to stop the save, and perhaps after the run had ended.
       expect exit_code == code or exit_code == 0
       expect names_on_disk() == (before + ["rain"]).sorted()
-      expect files_in("rain").size == 6 and files_in("rain") == files_in("whole")
+      expect files_in("rain").size == file_count and files_in("rain") == files_in("whole")
     }
   })
 }
@@ -836,4 +844,97 @@ test "--swmm adds its files, even the joint ones for a single storm, and changes
 
 test "whatever fails, SWMM's files are part of the whole set or none" with scenarios {
   with_inputs(() => scenarios.check_all_or_nothing("{command} --swmm 2027-06-01T08:00"))
+}
+
+type Year = Int where 1900 <= it <= 9990
+type MinuteOfYear = Int where 0 <= it < 365 * 1440
+type Multiple = Int where 1 <= it <= 6
+
+// The year, month, day, hour and minute that come this long after `first_year` began, as text. It
+// counts off a month at a time.
+fn counted_time(first_year: Int, minutes: Int) -> List<Text> {
+  var year = first_year, month = 1, days = minutes / 1440
+  loop {
+    is_leap = year % 4 == 0 and (year % 100 != 0 or year % 400 == 0)
+    length = [31, if is_leap { 29 } else { 28 }, 31, 30, 31, 30, 31, 31, 30, 31, 30, 31][month - 1]
+    if days < length { break }
+    days -= length
+    year += month / 12
+    month = month % 12 + 1
+  }
+
+  [year, month, days + 1, minutes / 60 % 24, minutes % 60].map(number => number.zero_pad(2))
+}
+
+fn counted_text(first_year: Int, minutes: Int) -> Text {
+  parts = counted_time(first_year, minutes)
+  "{parts[..3].join("-")} {parts[3..].join(":")}"
+}
+
+// The lines for a series file's rain, if its minute 0 comes `begin` minutes after the year began.
+fn model_lines(gage: Str, series: Str, step: Int, year: Int, begin: Int) -> Text {
+  var lines = ""
+  for at, depth in read_depths(series) {
+    if depth == 0 { continue }
+    lines.add("{gage} {counted_time(year, begin + at * step).join(" ")} {two_places(depth)}\n")
+  }
+
+  lines
+}
+
+fn wanted_csv(wanted: [Wanted], output_steps: [Int]) -> Text {
+  var text = "{storms_header}\n"
+  for at, storm in wanted {
+    text.add("s{at},{storm.count * storm.step},{storm.years},{storm.peak},{storm.step},")
+    text.add("{output_steps[at]},{if storm.is_northbound { 180 } else { 270 }},3.6\n")
+  }
+
+  text
+}
+
+// The model starts from the series files, and from those of a second run in the joint step.
+test "SWMM's rain and times are the same as a model's" (
+  wanted: [Wanted; 3],
+  multiple: Multiple,
+  far: (Near, Near),
+  year: Year,
+  start: MinuteOfYear,
+  dry_hours: DryHours,
+) with scenarios {
+  steps = wanted.map(storm => storm.output_step * multiple)
+  var joint_step = steps[0]
+  while steps.any(step => step % joint_step != 0) { joint_step -= 1 }
+
+  with_inputs(() => {
+    write_file("rainfall.csv", samples.city_csv)
+    write_file("areas.csv", "name,east_m,north_m\nz 1,{far.0},{far.1}\na b c,1500,-5\n")
+    write_file("storms.csv", wanted_csv(wanted, [joint_step; 3]))
+    expect run_command(command.replace("--out rain", "--out cut")).exit_code == 0
+    write_file("storms.csv", wanted_csv(wanted, steps))
+    start_text = counted_text(year, start).replace(" ", "T")
+    outcome = run_command("{command} --swmm {start_text} --dry-hours {dry_hours}")
+    expect outcome.stdout.ends_with("SWMM step for all storms: {joint_step} min\n")
+
+    var joint: List<Text> = ["", ""], times = "storm,start,end\n", begin: Int = start
+    for at, step in steps {
+      var alone = ""
+      for area, (name, gage) in [("z 1", "z_1"), ("a b c", "a_b_c")] {
+        (series, cut) = ("rain/series/s{at}/{name}.csv", "cut/series/s{at}/{name}.csv")
+        alone.add(model_lines(gage, series, step, year, start))
+        joint[area].add(model_lines(gage, cut, joint_step, year, begin))
+
+        // The shorter steps add up to the series' own.
+        sums = read_depths(cut).chunks(step / joint_step).map(depths => depths.sum())
+        expect sums == read_depths(series)
+      }
+
+      expect read_file("rain/swmm/s{at}.dat") == alone
+      end = begin + read_depths("rain/series/s{at}/z 1.csv").size * step + dry_hours * 60
+      times.add("s{at},{counted_text(year, begin)},{counted_text(year, end)}\n")
+      while begin < end { begin += 1440 }
+    }
+
+    expect read_file("rain/swmm/_all.dat") == joint.join("")
+    expect read_file("rain/swmm/_all.csv") == times
+  })
 }
