@@ -82,6 +82,27 @@ pub proof fn MassCurve.is_exact_between_steps(self) {
   claim every at, total in @totals { @fallen_by(at * @step * 60) == total }
 }
 
+// If several steps of one series make a step of another, they hold exactly that step's rain, since
+// both round the same running total. The finer one may end sooner, once the storm has passed.
+pub proof fn MassCurve.cuts_agree(
+  self,
+  delay: Delay,
+  coarse: [Depth],
+  coarse_step: Minutes,
+  fine: [Depth],
+  fine_step: Minutes,
+  done: Int,
+) {
+  require @is_repeated_by(coarse, coarse_step, delay), @is_repeated_by(fine, fine_step, delay)
+  require coarse_step % fine_step == 0, delay + @seconds() <= fine.size * fine_step * 60
+  require 0 <= done <= coarse.size
+  claim fine[..min(done * (coarse_step / fine_step), fine.size)].sum() == coarse[..done].sum()
+
+  count = min(done * (coarse_step / fine_step), fine.size)
+  prove done * (coarse_step / fine_step) * fine_step == done * coarse_step
+  prove @exact_by(count * fine_step * 60 - delay) == @exact_by(done * coarse_step * 60 - delay)
+}
+
 // The fewest steps that hold the whole storm after this delay.
 pub fn MassCurve.steps_needed(self, delay: Delay, step: Minutes) -> StepCount {
   claim (result - 1) * step * 60 < delay + @seconds() <= result * step * 60

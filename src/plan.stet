@@ -147,6 +147,9 @@ pub fn Plan.series(self, area: Size) -> List<Depth> {
 // One area's rain as if the output step were `step`. It isn't padded to the last area's length.
 pub fn Plan.series_in(self, area: Size, step: Minutes) -> List<Depth> {
   require area < @delays.size
+  claim result.sum() == @depth()
+  claim @rain.is_repeated_by(result, step, @delays[area])
+  claim (result.size - 1) * step * 60 < @delays[area] + @rain.seconds() <= result.size * step * 60
 
   @rain.series(@delays[area], step, @rain.steps_needed(@delays[area], step))
 }
