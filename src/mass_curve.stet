@@ -99,7 +99,6 @@ pub proof fn MassCurve.cuts_agree(
   claim fine[..min(done * (coarse_step / fine_step), fine.size)].sum() == coarse[..done].sum()
 
   count = min(done * (coarse_step / fine_step), fine.size)
-  prove done * (coarse_step / fine_step) * fine_step == done * coarse_step
   prove @exact_by(count * fine_step * 60 - delay) == @exact_by(done * coarse_step * 60 - delay)
 }
 

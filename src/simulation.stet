@@ -53,8 +53,9 @@ pub fn Simulation.new(plans: [Plan], start: Time, dry_hours: DryHours) -> Simula
       and result.runs[0].begin == start
   }
 
-  // No longer step divides every storm's.
   claim if succeeds and plans.size == 1 { result.step == plans[0].storm.output_step }
+
+  // No longer step divides every storm's.
   claim if succeeds {
     every longer in result.step + 1..=units.minutes_in_year {
       any plan in plans { plan.storm.output_step % longer != 0 }
@@ -73,7 +74,6 @@ fn schedule(plans: [Plan], start: Time, dry_hours: DryHours) -> List<Run> {
 
   var runs = List<Run>(), begin: Int = start
   for at, plan in plans {
-    invariant follows_calendar(runs, plans[..at], dry_hours)
     invariant begin == start + total_minutes(plans[..at], dry_hours).ceil_div(1440) * 1440
     invariant if at > 0 {
       runs[0].begin == start and runs[at - 1].end == start + total_minutes(plans[..at], dry_hours)
@@ -122,6 +122,7 @@ pub fn Simulation.whole_run(self) -> Run {
 // The rain in the step that begins at `time`.
 pub data Reading { time: Time, depth: Depth }
 
+// The rain in the steps that begin before `time`.
 spec fn rain_before(readings: [Reading], time: Int) -> Int {
   readings.sum(reading => if reading.time < time { reading.depth } else { 0 })
 }
@@ -161,9 +162,9 @@ pub fn Simulation.readings(self, storm: Size, area: Size) -> List<Reading> {
   depths = @plans[storm].series_in(area, @step)
   readings = wet_steps(depths, @runs[storm].begin, @step)
 
+  // Each of the series' steps ends where one of the simulation's does, with the same total so far.
   spec parts = plan.storm.output_step / @step
   prove plan.storm.output_step == parts * @step
-  prove depths.size <= plan.step_count * parts
   prove depths.size * @step <= plan.step_count * plan.storm.output_step
   prove every done in 0..=plan.step_count {
     rain_before(readings, begin + done * plan.storm.output_step) == plan.series(area)[..done].sum()
@@ -176,7 +177,6 @@ pub fn Simulation.readings(self, storm: Size, area: Size) -> List<Reading> {
       @step,
       done,
     )
-    prove done * plan.storm.output_step == done * parts * @step
     prove rain_before(readings, begin + done * parts * @step)
       == depths[..min(done * parts, depths.size)].sum()
   }
@@ -203,12 +203,6 @@ fn wet_steps(depths: [Depth], begin: Time, step: Minutes) -> List<Reading> {
   var readings = List<Reading>()
   for at, depth in depths {
     invariant readings.sum(reading => reading.depth) == depths[..at].sum()
-    invariant every done: Int {
-      if done >= 0 {
-        rain_before(readings, begin + done * step) == depths[..min(done, at)].sum()
-      }
-    }
-
     invariant every reading in readings { reading.time + step <= begin + at * step }
 
     if depth > 0 { readings.push(Reading { time: begin + at * step, depth }) }
