@@ -24,6 +24,33 @@ build_and_check() {
   ' runs.csv)
 }
 
+# Builds the storms into the folder $1 for SWMM too. Each gage's lines have to be in order of time,
+# and add up to what the run list gives its area, in the storms' own files and in the joint one.
+build_and_check_swmm() {
+  "$PROGRAM" --rainfall rainfall.csv --areas areas.csv --storms storms.csv --out "$1" \
+    --swmm 1900-01-01T00:00 --dry-hours 8760
+  (cd "$1" && awk '
+    function hundredths(text) { sub(/\./, "", text); return text + 0 }
+    FILENAME == "runs.csv" {
+      if (FNR == 1) next
+      split($0, cells, ",")
+      owed["swmm/" cells[1] ".dat", cells[2]] += hundredths(cells[5])
+      owed["swmm/_all.dat", cells[2]] += hundredths(cells[5])
+      next
+    }
+    {
+      when = $2 $3 $4 $5 $6
+      if (when <= latest[FILENAME, $1]) { print FILENAME ": out of order at " $0; bad = 1 }
+      latest[FILENAME, $1] = when
+      owed[FILENAME, $1] -= hundredths($7)
+    }
+    END {
+      for (gage in owed) if (owed[gage] != 0) { print gage ": off by " owed[gage]; bad = 1 }
+      exit bad
+    }
+  ' runs.csv swmm/*.dat)
+}
+
 # The deepest storm lasts a year in steps of a minute, and takes a year to reach the second area.
 printf 'minutes,0.01,1000000\n1,0.01,0.01\n527040,0.02,100000\n' > rainfall.csv
 printf 'name,east_m,north_m\nfirst,0,0\nlast,31622400,0\n' > areas.csv
@@ -31,6 +58,12 @@ printf '%s\n' "$storms_header" deepest,527040,1000000,37.5,1,,270,3.6 \
   driest,527040,0.01,100,527040,1,, > storms.csv
 build_and_check year 4
 grep -q '^deepest,last,527040,1000000,100000.00,31622400,1,1054080,' year/runs.csv
+
+# A third storm's series is padded to almost three years, and the joint step is a minute.
+echo padded,527040,0.01,50,527040,527039,270,3.6 >> storms.csv
+build_and_check_swmm years
+grep -qx 'padded,1905-01-03 00:00,1909-01-04 23:57' years/swmm/_all.csv
+grep -qx 'last VOLUME 8783:59 1.0 FILE "padded.dat" last MM' years/swmm/padded.inp
 
 # A table has a row for every minute of a year. This takes a second or two, unless each step of
 # the storm goes through the rows.
@@ -52,3 +85,4 @@ printf '%s\n' "$storms_header" a,60,10,35,5,1,250,20 b,360,75,50,10,7,45,12 \
   c,1440,100,50,5,,180,40 > storms.csv
 build_and_check city 3000
 grep -q 'Showing 20 of 1000 areas' city/charts/a/_overview.svg
+build_and_check_swmm city-swmm
