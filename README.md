@@ -59,8 +59,55 @@ The output folder has to be new or empty.
 | `series/STORM/AREA.csv` | `start_min`, `end_min`, `depth_mm` and `intensity_mm_h` for each step |
 | `charts/STORM/AREA.svg` | That series, with its running total |
 | `charts/STORM/_overview.svg` | The areas one above another, in the order that the storm reaches them |
+| `swmm/` | With `--swmm`, the same rain in SWMM's own files (see below) |
 
 Feed your model `depth_mm`, which adds up exactly. The intensity is rounded.
+
+## Using the rain in SWMM
+Add `--swmm 2027-06-01T08:00` to get SWMM's own files too. That's the start, in exactly that form and
+from 1900 on. `--dry-hours N`, from 0 to 8760, is how long the drains get to empty after each storm,
+and it's 24 if left out.
+
+| File | Holds |
+|-|-|
+| `swmm/STORM.dat` | One storm's rain from the start: the gage, when a step begins, and its millimeters |
+| `swmm/STORM.inp` | The lines to paste into a model for that storm |
+| `swmm/_all.dat`, `swmm/_all.inp` | The same for all the storms in one simulation, in their file's order |
+| `swmm/_all.csv` | Each storm's `start` and `end` in that simulation |
+
+Each area has a gage, with the area's name and `_` for each space. So with `--swmm`, the areas
+`Old Town` and `old_town` are refused as a repeated name.
+
+To run the example's squall:
+1. Copy `swmm/squall.dat` to the folder that has your model's own `.inp` file.
+2. Open that file in a text editor, and paste in the lines of `swmm/squall.inp`. The six under
+   `[OPTIONS]` replace your model's lines with the same names, and its other options stay. Those under
+   `[RAINGAGES]` replace its gages:
+
+       Old_Town VOLUME 0:05 1.0 FILE "squall.dat" Old_Town MM
+
+3. Under `[SUBCATCHMENTS]`, make each subcatchment's rain gage, in the second column, its area's:
+
+       ;;Name  Rain Gage  Outlet  Area  %Imperv  Width  %Slope  CurbLen
+       S12     Old_Town   J7      4.2   65       180    1.5     0
+
+4. Run the model. For another storm, or for all of them with `_all`, repeat just steps 1 and 2.
+
+**In the joint simulation,** a storm's run lasts to the end of its series' last step, plus the dry
+hours. The next begins at the start's time of day, on the first day when that isn't before that end,
+so every storm meets the same sewage flow. A simulation that would end after the year 9999 is
+refused. To find a storm in the results, look in `swmm/_all.csv` or under its line of the summary:
+
+    cloudburst: 52.55 mm in 90 min
+      swmm: 2027-06-03 08:00 to 2027-06-04 10:38
+
+A gage has only one step, so the joint files use the longest that divides every storm's output step,
+and the summary ends with it. The example's steps of 5, 2 and 15 minutes give:
+
+    SWMM step for all storms: 1 min
+
+Each storm is cut afresh in that step. Its rain still adds up to each step of its series, but it may
+keep more of its peak, so its results can differ from those of the storm alone.
 
 ## How a storm is made
 1. The table is interpolated: against the logarithm of the return period, and then log-log against
@@ -116,6 +163,15 @@ The proofs about rain start once the inputs have been read, and stop before the 
 - A lowered peak is found exactly when some area's is under 95% of the built storm's, with both
   rounded as in the run list. It's that of the first area with the lowest. Printing the note, and
   that rounding, are only tested.
+- For SWMM, both for a storm alone and in the joint simulation:
+  - Over each step of an area's series, placed at its storm's beginning, the gage's readings of that
+    storm add up to that step's depth, and there are no others. None is zero, overlaps another or
+    crosses the end of one of the series' steps.
+  - After a gage's last rain of a storm, the full dry hours pass before any later storm begins, and
+    before the simulation ends.
+  - Each run begins and ends as described above, counted in minutes, and a simulation is refused
+    exactly when it would end after the calendar's last minute. The step is the longest that divides
+    those of all its storms.
 - Files are written only by a single save of a folder, which isn't allowed to replace one that has
   anything in it.
 
@@ -135,5 +191,8 @@ output folder.
 - Which side of the peak each step goes to, and working out delays from positions.
 - Refusing positions that look like longitude and latitude.
 - Reading the inputs and naming their cells, the text of the series and run list, and the charts.
+- SWMM's options, the gages' names, turning minutes into dates, and that the calendar ends with 9999.
+- The text of SWMM's files, including that each area's readings go under its own gage. They're
+  compared with a model, and haven't been tried in SWMM itself.
 - That the save makes the folder appear whole or not at all, and overwrites nothing.
 - That a run that's stopped by Ctrl-C leaves no unfinished files.
