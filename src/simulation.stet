@@ -116,6 +116,9 @@ pub fn Simulation.alone(self, storm: Size) -> Simulation {
 }
 
 pub fn Simulation.whole_run(self) -> Run {
+  claim every run in @runs { result.begin <= run.begin and run.end <= result.end }
+  claim result.begin == @runs[0].begin and any run in @runs { run.end == result.end }
+
   Run { begin: @runs[0].begin, end: @runs[@runs.size - 1].end }
 }
 
