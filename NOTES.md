@@ -1,15 +1,19 @@
 # Notes
 
 ## Open questions
-None.
+- Is it right to refuse an uplift that leaves a longer storm with less rain? With `60:40,1440:20`,
+  30 mm in an hour becomes 42, and 33 mm in two hours only 39.6. The ticket doesn't cover that. It's
+  refused by rule 3, since evening out the depths would break rule 12.
 
 ## Rules that must always hold
 1. Every series adds up to its storm's depth exactly, in hundredths of a millimeter, whatever its
    delay and its time step.
 2. Rain is never negative.
 3. A table in which a longer or rarer storm brings less rain is refused, and I'm told which cells.
+   With an uplift, that goes for the table both as it's published and as it's raised.
 4. A storm's depth comes from my table: the cell itself if there is one, and otherwise a value
-   between its neighbors. It's never a guess from beyond the table's edge.
+   between its neighbors. It's never a guess from beyond the table's edge. With an uplift, the table
+   here and in rule 5 is the raised one.
 5. A storm is built with its heaviest step at the peak that I chose, and the rain builds up to it
    and dies away after: no step holds more than 0.01 mm over one between it and the peak. As it's
    built, its wettest stretch of each of my table's durations, where that's whole steps, has at least
@@ -25,6 +29,8 @@ None.
     rain.
 11. In the joint simulation, every storm gets its full dry hours, at every gage, before the next
     begins or the simulation ends.
+12. With an uplift, a storm that's in the table gets exactly its cell's raised depth.
+13. An uplift of 0% in every band gives the same rain as none.
 
 ## Other rules
 The owner has settled these:
@@ -39,6 +45,10 @@ The owner has settled these:
 - A row may leave off its last blank cells.
 - Delays are exact to the second, and aren't rounded to whole steps, even though that splits a peak.
 - SWMM's calendar is Gregorian, with no daylight saving, and midnight is 00:00.
+- An uplift raises the table's rows, each by the first band that covers it, and not the storms. Each
+  raised depth is rounded to the nearest hundredth, with halves going up, before any interpolation.
+- A row that's longer than the last band, or a depth that's raised above 100,000 mm, is refused even
+  if no storm needs it.
 
 The rest:
 - A table's rows and columns may come in any order, and equal depths are accepted. Only neighboring
@@ -69,6 +79,10 @@ The rest:
 - The first input file with a mistake stops the run. Each of its bad rows is reported once.
   Positions that look like longitude and latitude are only refused after all three files have passed,
   and a joint simulation that ends after 9999 only after that.
+- An uplift is only tried on a table that passes without it. Then every row that's beyond the last
+  band is named, even if all the bands are 0%, and so is every cell that's raised too far. The raised
+  depths are compared only if there are none of those.
+- An uplift's numbers are plain digits, with no sign or point. The summary drops their leading zeros.
 - Two areas that would share a SWMM gage are a mistake in the areas' file, and only with `--swmm`.
 - The joint simulation may end as late as 9999-12-31 23:59. The midnight after that is refused.
 - A storm's steps in the joint simulation count from its own beginning. If the joint step doesn't
