@@ -1,4 +1,5 @@
 // A climate allowance, which adds a percentage to each row of the rainfall table.
+import ./rainfall { Cell, Grid, Row, Table, Total }
 import ./units { Minutes }
 
 pub type Percent = Int where 0 <= it <= 200
@@ -41,4 +42,46 @@ fn read_band(pair: Str) -> Band? {
 // The line that tells one scenario from another.
 pub fn Uplift.summary(self) -> Text {
   "Uplift: {@bands.map(band => "{band.percent}% up to {band.longest} min").join(", ")}"
+}
+
+// Why a row or a cell of the table can't be raised. A cell has its published depth.
+pub type Obstacle = beyond_bands(Minutes) | too_deep(Cell, Percent)
+
+pub data Blocked { obstacles: List<Obstacle> }
+
+// The raised depths go through the same check as the published ones, since a shorter storm that
+// gets a larger percentage may overtake a longer one.
+pub fn Uplift.apply(self, table: Table) -> Table {
+  var rows = List<Row>(), obstacles = List<Obstacle>()
+  for row in table.grid.rows {
+    percent = @percent(row.minutes) else {
+      obstacles.push(:beyond_bands(row.minutes))
+      continue
+    }
+
+    var totals = List<Total>()
+    for column, total in row.totals {
+      if raise(total, percent) is some(raised) {
+        totals.push(raised)
+      } else {
+        cell = Cell { minutes: row.minutes, years: table.grid.years[column], total }
+        obstacles.push(:too_deep(cell, percent))
+      }
+    }
+
+    rows.push(Row { minutes: row.minutes, totals })
+  }
+
+  if not obstacles.is_empty() { fail Blocked { obstacles } }
+  Table(Grid { years: table.grid.years, rows })
+}
+
+// Returns none for a duration that's longer than the last band.
+fn Uplift.percent(self, minutes: Minutes) -> Percent? {
+  @bands.get(@bands.partition_point(band => band.longest < minutes))?.percent
+}
+
+// Returns none if that's more than a table may hold.
+fn raise(total: Total, percent: Percent) -> Total? {
+  Total.of((total * (100 + percent) + 50) / 100)
 }
