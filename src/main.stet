@@ -150,7 +150,7 @@ fn joint_simulation(options: Options, plans: [Plan]) -> Simulation? {
 }
 
 fn run(options: Options) {
-  table = load(options.rainfall, table_file.parse)
+  table = load(options.rainfall, text => table_file.parse(text))
   places = load(options.areas, text => areas.parse(text, needs_gages: options.swmm is not none))
   plans = load(options.storms, text => storms.parse(text, table, places))
   if plans.any(plan => plan.storm.motion is not none) and areas.look_like_degrees(places) {

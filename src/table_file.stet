@@ -1,9 +1,11 @@
 // Reads the rainfall table, which has durations down the side and return periods across the top.
-import ./rainfall { Grid, Table, Total }
+import ./rainfall { Grid, Inversion, Inverted, Table, Total }
 import ./sheet { Cell, Refusal, Sheet }
 import ./units { Minutes, TwoPlaces, Years }
+import ./uplift { Blocked, Obstacle, Uplift }
 
-pub fn parse(text: Str) -> Table {
+// With an allowance, it returns the raised table.
+pub fn parse(text: Str, allowance: Uplift? = none) -> Table {
   source = Sheet.parse(text)
   column_of = find_columns(source.header)
   years = column_of.keys().sorted()
@@ -21,15 +23,22 @@ pub fn parse(text: Str) -> Table {
 
   rows.sort_by(row => row.minutes)
 
-  Table(Grid { years, rows }) catch inverted {
+  published = Table(Grid { years, rows }) catch inverted {
     fail Refusal {
-      problems: inverted.inversions.map(pair => {
-        harsher = describe(pair.harsher, row_of, column_of)
-        milder = describe(pair.milder, row_of, column_of)
-        difference = if pair.harsher.years == pair.milder.years { "longer" } else { "rarer" }
-        "a {difference} storm brings less rain: {harsher} is below {milder}"
-      }),
+      problems: inverted.inversions.map(pair => explain_inversion(pair, row_of, column_of)),
     }
+  }
+
+  scenario = allowance else return published
+  scenario.apply(published) catch e {
+    problems = match e {
+      Blocked(blocked) => blocked.obstacles.map(each => explain_obstacle(each, row_of, column_of))
+      Inverted(inverted) => inverted.inversions.map(
+        pair => "after the uplift, {explain_inversion(pair, row_of, column_of)}"
+      )
+    }
+
+    fail Refusal { problems }
   }
 }
 
@@ -60,6 +69,29 @@ fn total(cell: Cell) -> Total {
   }
 
   fail cell.expected("a depth from 0.01 to 100000 mm, with at most two decimals")
+}
+
+fn explain_inversion(
+  pair: Inversion,
+  row_of: Map<Minutes, Size>,
+  column_of: Map<Years, Size>,
+) -> Text {
+  harsher = describe(pair.harsher, row_of, column_of)
+  milder = describe(pair.milder, row_of, column_of)
+  difference = if pair.harsher.years == pair.milder.years { "longer" } else { "rarer" }
+  "a {difference} storm brings less rain: {harsher} is below {milder}"
+}
+
+fn explain_obstacle(
+  obstacle: Obstacle,
+  row_of: Map<Minutes, Size>,
+  column_of: Map<Years, Size>,
+) -> Text {
+  match obstacle {
+    :beyond_bands(minutes) => "cell {sheet.address(row_of[minutes], 0)}: {minutes} minutes is longer than the uplift's last band"
+    :too_deep(cell, percent) =>
+      "an uplift of {percent}% raises {describe(cell, row_of, column_of)} above 100000 mm"
+  }
 }
 
 fn describe(cell: rainfall.Cell, row_of: Map<Minutes, Size>, column_of: Map<Years, Size>) -> Text {

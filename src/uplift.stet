@@ -10,13 +10,13 @@ pub data Band { longest: Minutes, percent: Percent }
 pub data Uplift { bands: List<Band> }
   where bands.size > 0, every i in 1..bands.size { bands[i - 1].longest < bands[i].longest }
 
-Uplift is Shown {
+pub Uplift is Shown {
   fn text(self) -> Text {
     @bands.map(band => "{band.longest}:{band.percent}").join(",")
   }
 }
 
-Uplift is FromText {
+pub Uplift is FromText {
   misfit = "must be pairs such as 60:40,1440:20, with whole minutes that rise, from 1 to 527040, and whole percents from 0 to 200"
 
   fn read(text: Str) -> Uplift? {
