@@ -15,6 +15,7 @@ import ./storms
 import ./swmm
 import ./table_file
 import ./units
+import ./uplift { Uplift }
 
 // All that's written goes into one new folder, by a save that may not replace what's there.
 claim never uses files except [io.read_text, file_trees.save_tree_with, TreeWriter.add_file]
@@ -33,6 +34,8 @@ data Options {
   out: cli.File,         // where to write, which has to be new or empty
   swmm: Start?,          // write SWMM's files too, starting at a time such as 2027-06-01T08:00
   dry_hours: DryHours?,  // how long the drains get to empty after a storm (24 if left out)
+  // raise the table's rows: 60:40,1440:20 adds 40% up to 60 minutes, and then 20% up to 1440
+  uplift: Uplift?,
 } where dry_hours is none or swmm is not none, "--dry-hours needs --swmm"
 
 Options is cli.Cli {
@@ -41,7 +44,8 @@ Options is cli.Cli {
   storms as "--storms FILE",
   out as "--out FOLDER",
   swmm as "--swmm START",
-  dry_hours as "--dry-hours N"
+  dry_hours as "--dry-hours N",
+  uplift as "--uplift BANDS"
 }
 
 const default_dry_hours = 24
@@ -78,7 +82,7 @@ fn load<T: Owned>(file: cli.File, parse: fn(Str) -> T fails Refusal) -> T {
 }
 
 // The folder appears whole or not at all, so a model can't be run on a mix of old and new rain.
-fn save(folder: cli.File, plans: [Plan], places: [Area], joint: Simulation?) {
+fn save(folder: cli.File, plans: [Plan], places: [Area], joint: Simulation?, allowance: Uplift?) {
   options = system.TreeOptions {
     max_total_bytes: Size.largest(),
     max_entries: Size.largest(),
@@ -89,6 +93,9 @@ fn save(folder: cli.File, plans: [Plan], places: [Area], joint: Simulation?) {
   file_trees.save_tree_with(folder.path(), options, (edit tree) => {
     add_files(edit tree, plans, places)
     if joint is some(simulation) { add_swmm_files(edit tree, simulation, places) }
+    if allowance is some(bands) {
+      add_file(edit tree, uplift.summary_path, "{bands.summary()}\n")
+    }
   }) catch e {
     // There's nothing to report after a signal, and the program ends by it.
     if e.code == "canceled" { fail Failure { outcome: :unwritable, messages: [] } }
@@ -150,7 +157,7 @@ fn joint_simulation(options: Options, plans: [Plan]) -> Simulation? {
 }
 
 fn run(options: Options) {
-  table = load(options.rainfall, text => table_file.parse(text))
+  table = load(options.rainfall, text => table_file.parse(text, options.uplift))
   places = load(options.areas, text => areas.parse(text, needs_gages: options.swmm is not none))
   plans = load(options.storms, text => storms.parse(text, table, places))
   if plans.any(plan => plan.storm.motion is not none) and areas.look_like_degrees(places) {
@@ -161,10 +168,13 @@ fn run(options: Options) {
   joint = joint_simulation(options, plans)
 
   // A signal cancels the save, which then has a minute to remove what it has written.
-  (_, received) =
-    sockets.until_signal([:int, :term, :hup], 1m, () => save(options.out, plans, places, joint))
+  (_, received) = sockets.until_signal([:int, :term, :hup], 1m, () => {
+    save(options.out, plans, places, joint, options.uplift)
+  })
+
   if received is some(signal) { Signals.exit_with_signal(signal) }
 
+  if options.uplift is some(bands) { Console.print(bands.summary()) }
   for at, plan in plans {
     Console.print(
       "{plan.storm.name}: {units.depth_text(plan.depth())} mm in {plan.storm.minutes} min"

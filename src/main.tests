@@ -938,3 +938,122 @@ test "SWMM's rain and times are the same as a model's" (
     expect read_file("rain/swmm/_all.csv") == times
   })
 }
+
+const two_bands = "--uplift 60:40,1440:20"
+const two_bands_line = "Uplift: 40% up to 60 min, 20% up to 1440 min\n"
+
+test "an uplift raises each row by its band, and is recorded in the summary and the folder"
+    with scenarios {
+  with_inputs(() => {
+    storm_rows = "squall,15,10,50,5,,,\nhour,60,2,50,5,,,\nday,1440,10,50,60,,,"
+    expect run_with(two_bands, two_areas, storm_rows) == CommandResult {
+      stdout: """
+        Uplift: 40% up to 60 min, 20% up to 1440 min
+        squall: 26.60 mm in 15 min
+        hour: 28.00 mm in 60 min
+        day: 86.40 mm in 1440 min
+        Wrote 6 series to rain
+
+        """,
+    }
+
+    expect read_file("rain/uplift.txt") == two_bands_line
+  })
+}
+
+test "a storm between rows is interpolated from the raised depths" with scenarios {
+  with_inputs(() => {
+    expect run_with(two_bands, two_areas, "between,360,5,50,10,,,\nhalf hour,30,10,50,5,,,")
+      == CommandResult {
+        stdout: "{two_bands_line}between: 55.05 mm in 360 min\nhalf hour: 34.52 mm in 30 min\nWrote 4 series to rain\n",
+      }
+  })
+}
+
+test "raised halves go up, and the summary has even the bands that cover no row" with scenarios {
+  with_inputs(() => {
+    write_file("rainfall.csv", "minutes,10,2\n120,61.05,40\n10,16.05,10.01\n30,30.1,20.03\n")
+    write_file("areas.csv", "name,east_m,north_m\n{two_areas}\n")
+    write_file(
+      "storms.csv",
+      "{storms_header}\na,10,2,50,5,,,\nb,10,10,50,5,,,\nc,30,2,50,5,,,\nd,30,10,50,5,,,\ne,120,10,50,5,,,\n",
+    )
+    expect run_command("{command} --uplift 5:200,29:50,119:15,527040:0") == CommandResult {
+      stdout: """
+        Uplift: 200% up to 5 min, 50% up to 29 min, 15% up to 119 min, 0% up to 527040 min
+        a: 15.02 mm in 10 min
+        b: 24.08 mm in 10 min
+        c: 23.03 mm in 30 min
+        d: 34.62 mm in 30 min
+        e: 61.05 mm in 120 min
+        Wrote 10 series to rain
+
+        """,
+    }
+  })
+}
+
+test "an uplift goes with --swmm, and with the note about a lowered peak" with scenarios {
+  with_inputs(() => {
+    storm_rows = "coarse,15,10,50,5,6,,\nmoving,60,2,50,10,,270,18"
+    expect run_with("--uplift 1440:25 --swmm 2027-06-01T08:00", two_areas, storm_rows)
+      == CommandResult {
+        stdout: """
+          Uplift: 25% up to 1440 min
+          coarse: 23.75 mm in 15 min
+            note: the output step lowers the peak from 150.00 to 130.00 mm/h at West
+            swmm: 2027-06-01 08:00 to 2027-06-02 08:18
+          moving: 25.00 mm in 60 min
+            swmm: 2027-06-03 08:00 to 2027-06-04 09:10
+          Wrote 4 series to rain
+          SWMM step for all storms: 2 min
+
+          """,
+      }
+  })
+}
+
+test "a row beyond the last band is refused, even if no storm needs it" with scenarios {
+  with_inputs(() => {
+    expect run_with("--uplift 60:40,1439:20", two_areas, "squall,15,10,50,5,,,") == CommandResult {
+      exit_code: 1,
+      stderr: "designstorm: rainfall.csv: cell A6: 1440 minutes is longer than the uplift's last band\n",
+    }
+
+    expect files_in("rain").is_empty()
+  })
+}
+
+test "a depth that's raised too far is refused, even if no storm needs it" with scenarios {
+  with_inputs(() => {
+    write_file("rainfall.csv", "minutes,2,10\n10,10,16\n20,14,90000\n")
+    write_file("areas.csv", "name,east_m,north_m\n{two_areas}\n")
+    write_file("storms.csv", "{storms_header}\nburst,10,2,50,5,,,\n")
+    expect run_command("{command} --uplift 20:20") == CommandResult {
+      exit_code: 1,
+      stderr: "designstorm: rainfall.csv: an uplift of 20% raises cell C3 (20 min, 10-year: 90000.00 mm) above 100000 mm\n",
+    }
+
+    expect files_in("rain").is_empty()
+  })
+}
+
+test "an uplift that leaves a longer storm with less rain is refused" with scenarios {
+  with_inputs(() => {
+    expect run_command("{command} --uplift 30:8,40:0") == CommandResult {
+      exit_code: 1,
+      stderr: "designstorm: rainfall.csv: after the uplift, a longer storm brings less rain: cell B5 (40 min, 2-year: 17.00 mm) is below cell B4 (30 min, 2-year: 17.28 mm)\n",
+    }
+
+    expect files_in("rain").is_empty()
+  })
+}
+
+test "a wrong uplift exits with 2" with scenarios {
+  with_inputs(() => {
+    bands = each("1440:20,60:40", "1440:201", "-5:10", "", "1440:20 --uplift 1440:30")
+    outcome = run_with("--uplift {bands}", two_areas, "squall,15,10,50,5,,,")
+    expect outcome.exit_code == 2 and outcome.stdout == "" and outcome.stderr.contains("--uplift")
+    expect files_in("rain").is_empty()
+  })
+}

@@ -2,6 +2,8 @@
 import ./rainfall { Cell, Grid, Row, Table, Total }
 import ./units { Minutes }
 
+pub const summary_path = "uplift.txt"
+
 pub type Percent = Int where 0 <= it <= 200
 
 // It covers the durations up to and including `longest` that no earlier band does.
