@@ -1057,3 +1057,78 @@ test "a wrong uplift exits with 2" with scenarios {
     expect files_in("rain").is_empty()
   })
 }
+
+test "an uplift of 0% changes no file, and only adds its own" with scenarios {
+  with_inputs(() => {
+    line = "{command} --swmm 2027-06-01T08:00"
+    plain = run_command(line.replace("--out rain", "--out plain")).stdout.replace("plain", "rain")
+    expect run_command("{line} --uplift 15:0,40:0")
+      == CommandResult { stdout: "Uplift: 0% up to 15 min, 0% up to 40 min\n{plain}" }
+
+    var files = files_in("rain")
+    expect files.swap_remove("uplift.txt") is not none
+    expect files == files_in("plain")
+  })
+}
+
+test "whatever fails, uplift.txt is part of the whole set or none" with scenarios {
+  with_inputs(() => scenarios.check_all_or_nothing("{command} --uplift 40:20"))
+}
+
+// A band ends a minute before one of the city's rows, at it, or a minute after it.
+type Nudge = Int where -1 <= it <= 1
+
+// How many points a band has over the next. The larger ones let shorter storms overtake.
+type Lead = Int where -10 <= it <= 30
+
+// The city's table, typed again with each row raised by the shortest band that covers it.
+fn retyped_city(bands: [(Int, Int)]) -> Text {
+  var text = "{samples.city_csv.lines()[0]}\n"
+  for row in table_file.parse(samples.city_csv).grid.rows {
+    (_, percent) = bands.filter(band => band.0 >= row.minutes).min_by(band => band.0)
+      else panic("the last band covers the table")
+    cells = row.totals.map(total => {
+      added = total * percent  // in hundredths of a hundredth
+      two_places(total + added / 100 + if added % 100 >= 50 { 1 } else { 0 })
+    })
+
+    text.add("{row.minutes},{cells.join(",")}\n")
+  }
+
+  text
+}
+
+test "an uplift gives the same files, summary or refusal as a table that's retyped" (
+  ends: [(Nudge, Lead); 3],
+  last_percent: Whole,
+  wanted: [Wanted; 2],
+) with scenarios {
+  var bands: List<(Int, Int)> = [(1440, last_percent)]
+  for at, row_minutes in [360, 60, 10] {
+    (nudge, lead) = ends[at]
+    bands.insert(0, (row_minutes + nudge, max(bands[0].1 + lead, 0)))
+  }
+
+  option = bands.map(band => "{band.0}:{band.1}").join(",")
+  heading = "Uplift: {bands.map(band => "{band.1}% up to {band.0} min").join(", ")}\n"
+  line = "{command} --swmm 2027-06-01T08:00"
+  with_inputs(() => {
+    write_file("storms.csv", wanted_csv(wanted, wanted.map(storm => Int(storm.output_step))))
+    write_file("rainfall.csv", retyped_city(bands))
+    retyped = run_command(line.replace("--out rain", "--out retyped"))
+    write_file("rainfall.csv", samples.city_csv)
+    outcome = run_command("{line} --uplift {option}")
+
+    var files = files_in("retyped")
+    if retyped.exit_code == 0 {
+      expect outcome
+        == CommandResult { stdout: heading + retyped.stdout.replace("retyped", "rain") }
+      files["uplift.txt"] = copy heading.bytes
+    } else {
+      stderr = retyped.stderr.replace(": a longer", ": after the uplift, a longer")
+      expect outcome == CommandResult { exit_code: 1, stderr }
+    }
+
+    expect files_in("rain") == files
+  })
+}

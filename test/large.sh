@@ -4,9 +4,11 @@ set -eu
 
 storms_header=name,minutes,years,peak_percent,step_min,output_step_min,from_degrees,speed_kmh
 
-# Builds the storms into the folder $1, and checks its $2 series against the run list.
+# Builds the storms into the folder $1, and checks its $2 series against the run list. $3 may be
+# an uplift.
 build_and_check() {
-  "$PROGRAM" --rainfall rainfall.csv --areas areas.csv --storms storms.csv --out "$1"
+  "$PROGRAM" --rainfall rainfall.csv --areas areas.csv --storms storms.csv --out "$1" \
+    ${3:+--uplift "$3"}
   (cd "$1" && awk -F, -v expected="$2" '
     function hundredths(text) { sub(/\./, "", text); return text + 0 }
     NR > 1 {
@@ -74,6 +76,14 @@ printf '%s\n' "$storms_header" steady,527040,2,50,1,,, > storms.csv
 started=$(date +%s)
 build_and_check rows 1
 [ $(($(date +%s) - started)) -le 30 ] || { echo "the longest table took over 30 seconds"; exit 1; }
+
+# The same table is raised by 10,540 bands, which is about all that one argument can hold.
+bands=$(awk 'BEGIN { for (i = 1; i < 10540; i++) printf "%d:%d,", 50 * i, i / 53 }')527040:200
+started=$(date +%s)
+build_and_check raised 1 "$bands" > summary.txt
+[ $(($(date +%s) - started)) -le 30 ] || { echo "the most bands took over 30 seconds"; exit 1; }
+grep -qx 'steady: 15811.20 mm in 527040 min' summary.txt
+head -n 1 summary.txt | cmp - raised/uplift.txt
 
 # Three storms cross a city of 1,000 areas.
 printf 'minutes,2,100\n5,7.1,15.6\n60,21.3,48.7\n1440,49.2,106.4\n' > rainfall.csv
