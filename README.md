@@ -60,8 +60,42 @@ The output folder has to be new or empty.
 | `charts/STORM/AREA.svg` | That series, with its running total |
 | `charts/STORM/_overview.svg` | The areas one above another, in the order that the storm reaches them |
 | `swmm/` | With `--swmm`, the same rain in SWMM's own files (see below) |
+| `uplift.txt` | With `--uplift`, the line that says which bands were used |
 
 Feed your model `depth_mm`, which adds up exactly. The intensity is rounded.
+
+## Allowing for a wetter climate
+Leave the table as it's published, and give the allowance as an option:
+
+    tmp/main --rainfall example/rainfall.csv --areas example/areas.csv \
+      --storms example/storms.csv --out tmp/wetter --uplift 60:40,1440:20
+
+Each pair is a band: the longest duration that it covers, and the percent to add. Here the table's
+rows of up to and including 60 minutes get 40%, and its longer ones, up to 1440, get 20%. Give one or
+more pairs, with no spaces. Minutes are whole, from 1 to 527040, and rise from each pair to the next.
+They needn't be rows of the table. A percent is a whole number from 0 to 200.
+
+Each depth is raised by its row's percent, and rounded to the nearest hundredth, with halves going up.
+All the files then have the raised rain. The summary begins with the bands, and `uplift.txt` holds
+that line too:
+
+    Uplift: 40% up to 60 min, 20% up to 1440 min
+    squall: 45.78 mm in 60 min
+      note: the output step lowers the peak from 179.76 to 135.36 mm/h at Airport
+    cloudburst: 67.22 mm in 90 min
+    all-day: 127.68 mm in 1440 min
+    Wrote 18 series to tmp/wetter
+
+**It's the rows that are raised, and not the storms.** The cloudburst lies between the rows for 60 and
+120 minutes, so it gains 28%. The all-day storm gains 20% in all, but its wettest hour gains 40%.
+
+These are refused with exit 1 and their cells named, even if no storm needs them:
+- A row that's longer than the last band. To leave the longest rows alone, end with `527040:0`.
+- A depth that's raised above 100000 mm.
+- A longer storm that's left with less rain than a shorter one. With `60:50,1440:20`, the example's
+  2-year storm would have 31.95 mm in an hour, and only 31.08 in two. Bring the two percents closer,
+  or put a band between them.
+- A table that would be refused without the uplift.
 
 ## Using the rain in SWMM
 Add `--swmm 2027-06-01T08:00` to get SWMM's own files too. That's the start, in exactly that form and
@@ -110,8 +144,8 @@ Each storm is cut afresh in that step. Its rain still adds up to each step of it
 keep more of its peak, so its results can differ from those of the storm alone.
 
 ## How a storm is made
-1. The table is interpolated: against the logarithm of the return period, and then log-log against
-   duration.
+1. The table is raised by any uplift. It's interpolated against the logarithm of the return period,
+   and then log-log against duration.
 2. Each step holds what a storm one step longer would add (the alternating block method). The last
    ones also take up the rounding of the storm's depth.
 3. The heaviest step goes at the peak, and the rest on either side of it in falling order.
@@ -136,12 +170,20 @@ size that area's pipes from a storm that doesn't move and is written in its own 
 
 ## What's proved, and what's tested
 The proofs about rain start once the inputs have been read, and stop before the series become text.
+With an uplift, what they say of a storm and its table is about the raised table.
 
 **Proved, for every input:**
 - A table is refused exactly when some longer or rarer storm in it brings less rain. The refusal
   lists every pair of neighboring cells that's out of order, and no others.
 - A storm that's in the table gets that cell's depth, and one beyond the table is refused. Between
   two columns, it's blended from those two alone.
+- With an uplift:
+  - Each depth is raised by the percent of the first band that covers its row, and rounded to the
+    nearest hundredth, with halves going up. None is lowered.
+  - A storm that's in the table gets exactly its cell's raised depth.
+  - A table that passes without it is refused exactly when a row is beyond the last band, a depth is
+    raised above 100000 mm, or a longer or rarer storm is left with less rain.
+  - If every band is 0% and they cover the table, it comes out exactly as it went in.
 - Every series adds up to its storm's depth exactly, whatever the delay and the time step.
 - Rain is never negative, however the logarithms round.
 - As it's built, before any delay or change of step:
@@ -191,6 +233,10 @@ output folder.
 - Which side of the peak each step goes to, and working out delays from positions.
 - Refusing positions that look like longitude and latitude.
 - Reading the inputs and naming their cells, the text of the series and run list, and the charts.
+- Reading `--uplift`, its line in the summary and `uplift.txt`, and which cells are named as beyond
+  its bands or raised too far.
+- That the command hands the raised table to the storms. Its files are compared with those from a
+  table that's been retyped, and at 0% with those from no uplift.
 - SWMM's options, the gages' names, turning minutes into dates, and that the calendar ends with 9999.
 - The text of SWMM's files, including that each area's readings go under its own gage. They're
   compared with a model, and haven't been tried in SWMM itself.
