@@ -189,13 +189,13 @@ With an uplift, what they say of a storm and its table is about the raised table
 - As it's built, before any delay or change of step:
   - No step outweighs the chosen peak step, or holds more than 0.01 mm over one between it and the
     peak.
-  - Rounding moves less than 0.015 mm into or out of any stretch, compared with the same storm in
-    steps that are kept to a billionth of 0.01 mm.
+  - Rounding to hundredths moves less than 0.015 mm into or out of any stretch.
   - For each of the table's durations that's a whole number of steps and fits in the storm, the
     wettest stretch of that length has at least the table's depth at the storm's rarity.
-  - That stretch has exactly that depth, unless some step beyond that duration adds more than one
-    within it, as item 2 above leaves them. Then it's over by at most that difference for each of its
-    steps, with the sum rounded up to a hundredth.
+  - That stretch can have more than the table gives, but only if a step that's added beyond its
+    duration is heavier than a step that's added within it (see item 2 of "How a storm is made").
+    The excess is at most the largest such difference times the stretch's steps, rounded up to a
+    hundredth.
 - Every area gets that storm, later by its own delay: at the end of each output step, its total so
   far is the storm's, to the nearest hundredth. If the step is kept and the delay is a whole number
   of steps, the depths are the same ones. A storm that doesn't move has no delays.
@@ -227,9 +227,12 @@ output folder.
 - That those values never fall from one minute to the next. If one did, the storm would get a dry
   step there and keep its total.
 - That the wettest stretch is at most 0.01 mm short of the interpolated depth for lengths between the
-  table's rows, and that with the example's table it's at most 0.01 mm over. With other tables it may
-  be more (see NOTES.md).
-- That rounding moves at most 0.02 mm in any stretch, compared with a model in floating point.
+  table's rows.
+- That it's at most 0.01 mm over, with the example's table and no uplift. **With an uplift or another
+  table, it may be well over.** With `60:40,1440:20`, the all-day storm's wettest two hours have
+  75.80 mm, where the raised table has 71.64. NOTES.md has other examples.
+- That rounding moves at most 0.02 mm in any stretch, compared with a separate model. The proof's
+  0.015 mm is measured from the program's own unrounded storm.
 - Which side of the peak each step goes to, and working out delays from positions.
 - Refusing positions that look like longitude and latitude.
 - Reading the inputs and naming their cells, the text of the series and run list, and the charts.
