@@ -1132,3 +1132,49 @@ test "an uplift gives the same files, summary or refusal as a table that's retyp
     expect files_in("rain") == files
   })
 }
+
+const hourly_rainfall_csv = "minutes,2,10\n1440,48,72\n60,18,30\n120,24,39\n"
+
+test "a storm that's built in steps shorter than any row gets a note, whatever its output step"
+    with scenarios {
+  with_inputs(() => {
+    write_file("rainfall.csv", hourly_rainfall_csv)
+    write_file("areas.csv", "name,east_m,north_m\n{two_areas}\n")
+    write_file(
+      "storms.csv",
+      "{storms_header}\nfine,120,10,50,5,,,\nhourly,120,10,50,60,,,\nrecut,120,10,50,60,5,,\nregrouped,60,2,50,30,60,,\n",
+    )
+    expect run_command(command) == CommandResult {
+      stdout: """
+        fine: 39.00 mm in 120 min
+          note: the table has no row under 60 min, so the peak in 5 min steps may be too low
+        hourly: 39.00 mm in 120 min
+        recut: 39.00 mm in 120 min
+        regrouped: 18.00 mm in 60 min
+          note: the table has no row under 60 min, so the peak in 30 min steps may be too low
+        Wrote 8 series to rain
+
+        """,
+    }
+  })
+}
+
+test "the note about the table's rows comes before a storm's other lines" with scenarios {
+  with_inputs(() => {
+    write_file("rainfall.csv", hourly_rainfall_csv)
+    write_file("areas.csv", "name,east_m,north_m\n{two_areas}\n")
+    write_file("storms.csv", "{storms_header}\ncoarse,60,10,50,10,120,,\n")
+    expect run_command("{command} --uplift 1440:20 --swmm 2027-06-01T08:00") == CommandResult {
+      stdout: """
+        Uplift: 20% up to 1440 min
+        coarse: 36.00 mm in 60 min
+          note: the table has no row under 60 min, so the peak in 10 min steps may be too low
+          note: the output step lowers the peak from 36.00 to 18.00 mm/h at West
+          swmm: 2027-06-01 08:00 to 2027-06-02 10:00
+        Wrote 2 series to rain
+        SWMM step for all storms: 120 min
+
+        """,
+    }
+  })
+}
