@@ -16,6 +16,10 @@ const storms_csv = "{storms_header}\nsquall,40,10,50,10,,270,36\n"
 const command = "--rainfall rainfall.csv --areas areas.csv --storms storms.csv --out rain"
 const lowered = "  note: the output step lowers the peak from"
 
+fn no_row_note(shortest: Int, step: Int) -> Text {
+  "  note: the table has no row under {shortest} min, so the peak in {step} min steps may be too low"
+}
+
 fn with_inputs(scene: fn()) {
   scenarios.run(
     main,
@@ -378,6 +382,7 @@ test "each storm's series in each area, the run list and the summary are the sam
     }
 
     summary.add("s{number}: {two_places(shape.sum())} mm in {minutes} min\n")
+    if step < 5 { summary.add("{no_row_note(5, step)}\n") }
     (built, lowest) = (per_hour(shape.max() else never, step), peaks.min() else never)
     if 20 * (built - lowest) > built {
       area = peaks.find(lowest) else panic("that's one of them")
@@ -1176,5 +1181,33 @@ test "the note about the table's rows comes before a storm's other lines" with s
 
         """,
     }
+  })
+}
+
+// A length that divides an hour. There are so few that a row and a step often tie.
+type Divisor = Int where 1 <= it <= 6
+
+test "a storm gets the note about the table's rows just when every row is longer than its step" (
+  rows: [Divisor; 2],
+  steps: [(Divisor, SmallStep); 3],
+) with scenarios {
+  var durations: List<Int> = [60]
+  for minutes in rows { durations.push_unique(minutes) }
+
+  var storms_text = "{storms_header}\n", expected = List<Text>()
+  for at, (step, output_step) in steps {
+    storms_text.add("s{at},60,2,50,{step},{output_step},,\n")
+    expected.push("s{at}: 60.00 mm in 60 min")
+    if durations.all(minutes => minutes > step) {
+      expected.push(no_row_note(durations.min() else never, step))
+    }
+  }
+
+  with_inputs(() => {
+    write_file("rainfall.csv", "minutes,2\n{durations.map(each => "{each},{each}\n").join("")}")
+    write_file("storms.csv", storms_text)
+    summary = run_command(command).stdout
+    lines = summary.lines().filter(line => not line.starts_with(lowered))
+    expect lines.join("\n") == "{expected.join("\n")}\nWrote 6 series to rain"
   })
 }
