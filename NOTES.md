@@ -31,6 +31,8 @@
     begins or the simulation ends.
 12. With an uplift, a storm that's in the table gets exactly its cell's raised depth.
 13. An uplift of 0% in every band gives the same rain as none.
+14. If a storm is built in steps shorter than my table's shortest duration, the summary says so, and
+    otherwise it doesn't.
 
 ## Other rules
 The owner has settled these:
@@ -62,7 +64,6 @@ The rest:
   A storm's steps come from depths that have only had the first of those.
 - A built storm's peak step is rounded up. Any other may go up or down, so two steps that would be
   equal may differ by 0.01 mm.
-- A step may be shorter than the table's shortest duration. Rain is then steady within that duration.
 - A peak that's on the line between two steps goes in the earlier one.
 - A storm's front is a straight line, square to its path.
 - A storm's series are padded with zeros to the end of the last area's rain, in whole output steps.

@@ -155,6 +155,19 @@ keep more of its peak, so its results can differ from those of the storm alone.
    speed. Minute 0 of every series is when the storm reaches that first area.
 6. The delayed rain is cut into output steps, taking it as steady within each step of the storm.
 
+## A step that's shorter than the table's rows
+The table says nothing about bursts that are shorter than its shortest duration, so rain is taken as
+steady within that. The storm `s,120,10,50,5,,,` peaks at 128.40 mm/h with the example's table, but at
+only 32.76 without its rows of under 60 minutes. A pipe that's sized from that is too small. So
+whenever `step_min` is less than the table's shortest duration, this comes directly under the storm's
+line of the summary:
+
+      note: the table has no row under 60 min, so the peak in 5 min steps may be too low
+
+The note changes no file and no exit code. **To get the peak, give the table a row that's no longer
+than `step_min`.** The output step plays no part: a storm that's built in 60-minute steps and written
+in 5-minute ones is just as flat, and gets no note.
+
 ## A lowered peak
 A delay that isn't a whole number of output steps splits the peak between two, and an output step
 that's longer than `step_min` averages it with lighter rain. A pipe that's sized from such a file is
@@ -205,6 +218,9 @@ With an uplift, what they say of a storm and its table is about the raised table
 - A lowered peak is found exactly when some area's is under 95% of the built storm's, with both
   rounded as in the run list. It's that of the first area with the lowest. Printing the note, and
   that rounding, are only tested.
+- A step is found to be too short for the table exactly when every row is longer, and the duration
+  that's given is the shortest. That each storm's `step_min` is checked, and printing the note, are
+  only tested.
 - For SWMM, both for a storm alone and in the joint simulation:
   - Over each step of an area's series, placed at its storm's beginning, the gage's readings of that
     storm add up to that step's depth, and there are no others. None is zero, overlaps another or

@@ -180,6 +180,12 @@ fn run(options: Options) {
       "{plan.storm.name}: {units.depth_text(plan.depth())} mm in {plan.storm.minutes} min"
     )
 
+    if table.shortest_if_over(plan.storm.step) is some(shortest) {
+      Console.print(
+        "  note: the table has no row under {shortest} min, so the peak in {plan.storm.step} min steps may be too low"
+      )
+    }
+
     if plan.lowered_peak() is some(peak) {
       Console.print(
         "  note: the output step lowers the peak from {peak.built} to {peak.lowest} mm/h at {places[peak.area].name}"

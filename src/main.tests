@@ -469,8 +469,9 @@ test "a long storm in short steps has light rain out to its ends" with scenarios
     write_file("rainfall.csv", "minutes,2\n5,7.1\n60,21.3\n1440,49.2\n4320,65\n14400,95\n")
     write_file("areas.csv", "name,east_m,north_m\nBasin,0,0\n")
     write_file("storms.csv", "{storms_header}\nthree-day,4320,2,50,1,,,\nten-day,14400,2,50,1,,,\n")
+    note = no_row_note(5, 1)
     expect run_command(command) == CommandResult {
-      stdout: "three-day: 65.00 mm in 4320 min\nten-day: 95.00 mm in 14400 min\nWrote 2 series to rain\n",
+      stdout: "three-day: 65.00 mm in 4320 min\n{note}\nten-day: 95.00 mm in 14400 min\n{note}\nWrote 2 series to rain\n",
     }
 
     three_day = read_depths("rain/series/three-day/Basin.csv")
@@ -987,10 +988,15 @@ test "raised halves go up, and the summary has even the bands that cover no row"
       stdout: """
         Uplift: 200% up to 5 min, 50% up to 29 min, 15% up to 119 min, 0% up to 527040 min
         a: 15.02 mm in 10 min
+          note: the table has no row under 10 min, so the peak in 5 min steps may be too low
         b: 24.08 mm in 10 min
+          note: the table has no row under 10 min, so the peak in 5 min steps may be too low
         c: 23.03 mm in 30 min
+          note: the table has no row under 10 min, so the peak in 5 min steps may be too low
         d: 34.62 mm in 30 min
+          note: the table has no row under 10 min, so the peak in 5 min steps may be too low
         e: 61.05 mm in 120 min
+          note: the table has no row under 10 min, so the peak in 5 min steps may be too low
         Wrote 10 series to rain
 
         """,

@@ -48,6 +48,19 @@ pub fn Table.new(take grid: Grid) -> Table {
   Table { grid }
 }
 
+// The table's shortest duration, if even that is longer than `step`. The table then can't say how
+// heavy one step's rain gets.
+pub fn Table.shortest_if_over(self, step: Minutes) -> Minutes? {
+  claim (result is none) == any row in @grid.rows { row.minutes <= step }
+  claim if result is some(shortest) {
+    (any row in @grid.rows { row.minutes == shortest })
+      and every row in @grid.rows { row.minutes >= shortest }
+  }
+
+  shortest = @grid.rows[0].minutes
+  if shortest > step { shortest } else { none }
+}
+
 fn Grid.cell(self, row: Size, column: Size) -> Cell {
   require row < @rows.size, column < @years.size
 
