@@ -1217,3 +1217,44 @@ test "a storm gets the note about the table's rows just when every row is longer
     expect lines.join("\n") == "{expected.join("\n")}\nWrote 6 series to rain"
   })
 }
+
+fn ditto_refused(path: Str, address: Str) -> CommandResult {
+  CommandResult {
+    exit_code: 1,
+    stderr: "designstorm: {path}: cell {address}: this looks like a ditto mark, so write out the value. A quoted cell can't begin with a comma or a line break\n",
+  }
+}
+
+test "ditto marks among the areas are refused" with scenarios {
+  with_inputs(() => {
+    write_file("rainfall.csv", day_rainfall_csv)
+    write_file("areas.csv", "name,soil,east_m,north_m\nL,clay,0,0\nM,\",1000,0\nN,\",9000,0\n")
+    write_file("storms.csv", "{storms_header}\ns,60,10,35,5,,270,36\n")
+    expect run_command(command) == ditto_refused("areas.csv", "B3")
+    expect files_in("rain").is_empty()
+  })
+}
+
+test "ditto marks at the ends of the storms' lines are refused" with scenarios {
+  with_inputs(() => {
+    write_file("rainfall.csv", day_rainfall_csv)
+    write_file(
+      "storms.csv",
+      "{storms_header},source\na,60,2,35,5,,,,city\r\nb,60,5,35,5,,,,\"\r\nc,60,10,35,5,,,,\"\r\n",
+    )
+    expect run_command(command) == ditto_refused("storms.csv", "I3")
+  })
+}
+
+test "other quoted cells may hold commas, line breaks and quotes" with scenarios {
+  with_inputs(() => {
+    write_file("rainfall.csv", day_rainfall_csv)
+    write_file(
+      "areas.csv",
+      "name,soil,east_m,north_m\nL,\"clay, wet\nand deep\",0,0\nM,\"\"\"\",1000,0\nN,\"\",2000,0\nO,\"6\"\", then sand,\",3000,0\nP,\"peat\n\",4000,0\n",
+    )
+    write_file("storms.csv", "{storms_header}\ns,15,10,50,5,,,\n")
+    expect run_command(command)
+      == CommandResult { stdout: "s: 19.00 mm in 15 min\nWrote 5 series to rain\n" }
+  })
+}
