@@ -1,4 +1,5 @@
 // These tests run the real main on a simulated machine.
+import csv
 import unix
 import server/scenarios { CommandResult, read_file, run_command, write_file }
 import ./curve { Curve }
@@ -1256,5 +1257,64 @@ test "other quoted cells may hold commas, line breaks and quotes" with scenarios
     write_file("storms.csv", "{storms_header}\ns,15,10,50,5,,,\n")
     expect run_command(command)
       == CommandResult { stdout: "s: 19.00 mm in 15 min\nWrote 5 series to rain\n" }
+  })
+}
+
+// The areas and storms have columns that nothing reads: first, in the middle and last.
+table Annotated | path: Str      | text: Str {
+  rainfall      | "rainfall.csv" | "minutes,2,10\n10,10,16\n20,14,22\n40,17,27"
+  areas         | "areas.csv"    | "id,name,soil,east_m,north_m,notes\n1,L,clay,0,0,a\n2,M,clay,1000,0,a\n3,N,clay,9000,0,a"
+  storms        | "storms.csv"   | "id,{storms_header.replace("years", "by,years")},notes\n1,a,40,me,2,50,10,,,,a\n2,b,40,me,5,50,10,,,,a\n3,c,20,me,10,50,10,,,,a"
+}
+
+table Mark     | text: Str {
+  bare         | "\""
+  space_after  | "\" "
+  space_before | " \""
+}
+
+// Types the marks down one column, in place of the rows' own cells.
+fn with_marks(text: Str, column: Size, marks: [Mark?], line_end: Str) -> Text {
+  var marked = ""
+  for row, line in text.lines() {
+    var cells = line.split(',').map(cell => Text(cell))
+    if marks[row] is some(mark) { cells[column] = mark.text }
+    marked.add("{cells.join(",")}{line_end}")
+  }
+
+  marked
+}
+
+test "lone quote marks down any column of any input are refused, and the first is named" (
+  input: Annotated,
+  position: u8,
+  marks: [Mark?; 4],
+  has_crlf: Bool,
+) with scenarios {
+  column = Int(position) % (input.text.lines()[0].count(",") + 1)
+  with_inputs(() => {
+    write_file(
+      input.path,
+      with_marks(input.text, column, marks, if has_crlf { "\r\n" } else { "\n" }),
+    )
+    outcome = run_command(command)
+    first = marks.find_where(mark => mark is not none) else {
+      expect outcome.exit_code == 0
+      return
+    }
+
+    expect outcome.exit_code == 1 and files_in("rain").is_empty()
+
+    // Where the marks aren't even valid CSV, the message may say that instead.
+    is_csv = {
+      _ = csv.rows(read_file(input.path) else "", ',')
+      true
+    } catch _ {
+      false
+    }
+
+    if is_csv {
+      expect outcome == ditto_refused(input.path, sheet.address(first + 1, column))
+    }
   })
 }

@@ -41,3 +41,20 @@ test "a row that's too wide doesn't hide the other bad rows" {
       ],
     }
 }
+
+table Piece | text: Str {
+  letter    | "a"
+  space     | " "
+  comma     | ","
+  lf        | "\n"
+  crlf      | "\r\n"
+  quote     | "\""
+}
+
+test "a quoted cell that doesn't begin as a ditto mark does is read as it's written" (
+  pieces: List<Piece>,
+) {
+  cell = each("a", " a", "\"") + pieces.map(piece => piece.text).join("")
+  sheet = Sheet.parse("a,b,c\n1,\"{cell.replace("\"", "\"\"")}\",2\n3,4,5\n")
+  expect sheet.rows.map(row => row.cells) == [["1", cell.trim(), "2"], ["3", "4", "5"]]
+}
