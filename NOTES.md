@@ -1,9 +1,12 @@
 # Notes
 
 ## Open questions
-- Is it right to refuse an uplift that leaves a longer storm with less rain? With `60:40,1440:20`,
-  30 mm in an hour becomes 42, and 33 mm in two hours only 39.6. The ticket doesn't cover that. It's
-  refused by rule 3, since evening out the depths would break rule 12.
+- Is it right to refuse a ditto mark that has a space after it? The ticket has other quoted cells read
+  as before, but `M," ,1000,0` above `N,",9000,0` would lose N, against rule 15. So that's refused
+  where the closing mark also stands alone, on a later line.
+- Should a quoted cell that holds what look like whole rows be refused? A quote that touches text
+  isn't taken for a lone mark. So `M,"clay,1000,0` above `N,6",9000,0` is one area with a note of two
+  lines, as it is in a spreadsheet.
 
 ## Rules that must always hold
 1. Every series adds up to its storm's depth exactly, in hundredths of a millimeter, whatever its
@@ -33,6 +36,7 @@
 13. An uplift of 0% in every band gives the same rain as none.
 14. If a storm is built in steps shorter than my table's shortest duration, the summary says so, and
     otherwise it doesn't.
+15. A lone quote mark never makes an area or a storm vanish, or gives it another's values.
 
 ## Other rules
 The owner has settled these:
@@ -51,6 +55,8 @@ The owner has settled these:
   raised depth is rounded to the nearest hundredth, with halves going up, before any interpolation.
 - A row that's longer than the last band, or a depth that's raised above 100,000 mm, is refused even
   if no storm needs it.
+- An uplift that leaves a longer storm with less rain is refused, and so is a table that's out of
+  order as it's published.
 
 The rest:
 - A table's rows and columns may come in any order, and equal depths are accepted. Only neighboring
@@ -77,7 +83,8 @@ The rest:
   blank rows and spaces around a cell.
 - A row with text to the right of the last heading, or with more commas than the headings' row, is
   refused, since that's how a decimal comma looks.
-- The first input file with a mistake stops the run. Each of its bad rows is reported once.
+- The first input file with a mistake stops the run. Each of its bad rows is reported once, but a
+  mistake in its quotes, such as a ditto mark, is reported alone.
   Positions that look like longitude and latitude are only refused after all three files have passed,
   and a joint simulation that ends after 9999 only after that.
 - An uplift is only tried on a table that passes without it. Then every row that's beyond the last

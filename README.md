@@ -27,6 +27,13 @@ Three CSV files in UTF-8, with commas between cells. A mistake is named by its c
 hide there: the storm `a,60,2,5,30,5` is read as a 2-year storm with its peak at 5%, and not as a
 2.5-year one. If every row has all its cells, blank or not, such a comma is refused.
 
+**Don't use ditto marks.** CSV takes all that's between two lone `"` for one cell, rows and all. So in
+any column of any file, **a quoted cell can't begin with a comma or a line break,** and the first that
+does is refused as a ditto mark, unless the file is refused for its quotes anyway. Spaces after the mark
+don't hide it, if the quote that closes it stands alone on a later line. Other quoted cells may hold
+commas, line breaks and doubled quotes. So a stray quote that touches text, as in `"clay`, still takes
+in every row down to the next quote.
+
 **The rainfall table** has total depths in millimeters, with durations down the side and return
 periods in years across the top.
 
@@ -251,7 +258,8 @@ output folder.
   0.015 mm is measured from the program's own unrounded storm.
 - Which side of the peak each step goes to, and working out delays from positions.
 - Refusing positions that look like longitude and latitude.
-- Reading the inputs and naming their cells, the text of the series and run list, and the charts.
+- Reading the inputs, refusing ditto marks and naming cells, the text of the series and run list, and
+  the charts.
 - Reading `--uplift`, its line in the summary and `uplift.txt`, and which cells are named as beyond
   its bands or raised too far.
 - That the command hands the raised table to the storms. Its files are compared with those from a

@@ -16,7 +16,7 @@ pub data Cell { row: Size, column: Size, text: Text }
 pub fn refusal(take problem: Text) -> Refusal { Refusal { problems: [problem] } }
 
 pub fn Sheet.parse(text: Str) -> Sheet {
-  var rows = filled_rows(text) catch e { fail refusal("{e}") }
+  var rows = filled_rows(text) catch csv.ParseError(e) { fail refusal("{e}") }
   if rows.size < 2 {
     fail refusal("expected a row of headings, and at least one row below it")
   }
@@ -29,6 +29,12 @@ pub fn Sheet.parse(text: Str) -> Sheet {
 fn filled_rows(text: Str) -> List<Row> {
   var reader = csv.reader(text, ','), rows = List<Row>()
   while reader.next() {
+    if reader.row.find_where(cell => begins_at_ditto(cell)) is some(column) {
+      fail Cell { row: reader.row_number, column, text: "\"" }.refusal(
+        "this looks like a ditto mark, so write out the value. A quoted cell can't begin with a comma or a line break"
+      )
+    }
+
     var cells = reader.row.map(cell => Text(cell.trim()))
     last = cells.find_last_where(cell => not cell.is_empty()) else continue
     cells.truncate(last + 1)
@@ -36,6 +42,23 @@ fn filled_rows(text: Str) -> List<Row> {
   }
 
   rows
+}
+
+const cell_ends = ascii_set(",\r\n")
+const blanks = ascii_set(" \t")
+
+// CSV takes all that's between two ditto marks for one quoted cell, which then begins with what
+// should have ended the first mark's cell. This takes a cell that hasn't been trimmed.
+fn begins_at_ditto(cell: Str) -> Bool {
+  if cell.get(0) is some(first) and cell_ends.has(first) { return true }
+
+  // A space may follow the first mark. Other cells may begin that way too, so it only counts if the
+  // second mark stands alone as well, on a later line.
+  inner = cell.trim_chars(blanks)
+  not inner.is_empty()
+    and cell_ends.has(inner[0])
+    and cell_ends.has(inner[inner.size - 1])
+    and inner.has('\n')
 }
 
 // The column with this heading, in upper or lower case.

@@ -58,3 +58,18 @@ test "a quoted cell that doesn't begin as a ditto mark does is read as it's writ
   sheet = Sheet.parse("a,b,c\n1,\"{cell.replace("\"", "\"\"")}\",2\n3,4,5\n")
   expect sheet.rows.map(row => row.cells) == [["1", cell.trim(), "2"], ["3", "4", "5"]]
 }
+
+test "a space after the opening quote keeps a cell, unless it lies between lone marks on two lines" {
+  cell = each(" , wet", " ,", " \nclay", " , wet,\nand deep")
+  expect Sheet.parse("a,b\n1,\"{cell}\"\n").rows[0].cell(1).text == cell.trim()
+  expect Sheet.parse("a,b,c\nM,\" ,1000\nN,\",9000\n") fails Refusal { .. }
+}
+
+test "a ditto mark is named by its row in a spreadsheet, even in a row that would be blank" {
+  _ = Sheet.parse("a,b\n1,\"two\nlines\"\n\n,\"\n\"\n") catch refused {
+    expect refused.problems[0].starts_with("cell B4: this looks like a ditto mark")
+    return
+  }
+
+  panic("it was accepted")
+}
