@@ -1318,3 +1318,25 @@ test "lone quote marks down any column of any input are refused, and the first i
     }
   })
 }
+
+test "a peak that's given as a ratio is refused" with scenarios {
+  with_inputs(() => {
+    ratio = each("0.35", "0.99", "0.01", "0.375")
+    expect run_with("", two_areas, "p,60,10,35,5,,,\nr,60,10,{ratio},5,,,") == CommandResult {
+      exit_code: 1,
+      stderr: "designstorm: storms.csv: cell D3: expected a percent, such as 35 and not 0.35, but found \"{ratio}\"\n",
+    }
+
+    expect files_in("rain").is_empty()
+  })
+}
+
+test "peaks of exactly 0 and 1 are percents" with scenarios {
+  with_inputs(() => {
+    area_rows = "Mill Creek Subcatchment 1,0,0\nMill Creek Subcatchment 2,3000,0"
+    storm_rows = "first,60,10,0,5,,,\nzero,60,10,0.00,5,,,\none,60,10,1,5,,,"
+    expect run_with("", area_rows, storm_rows) == CommandResult {
+      stdout: "first: 32.00 mm in 60 min\nzero: 32.00 mm in 60 min\none: 32.00 mm in 60 min\nWrote 6 series to rain\n",
+    }
+  })
+}
