@@ -7,6 +7,9 @@ import ./rainfall { Grid, Table }
 import ./travel { Motion, Position }
 import ./units { Delay, Depth, Minutes, TwoPlaces, Years }
 
+// Anything between 0 and 1 was surely meant as a ratio, and would put the peak at the very start.
+pub type Peak = Percent where it == 0 or it >= 1
+
 // A storm as the engineer asks for it. It's built in steps of `step`, and written in steps of
 // `output_step`. With no motion, it falls everywhere at once.
 pub data Storm {
@@ -14,7 +17,7 @@ pub data Storm {
   minutes: Minutes,
   years: Years,
   step: Minutes,
-  peak: Percent,
+  peak: Peak,
   output_step: Minutes,
   motion: Motion?,
 }
