@@ -52,7 +52,7 @@ Degrees that span 5 or more aren't noticed.
 |-|-|
 | `name` | The name of the storm's folders |
 | `minutes`, `years` | Its duration and return period, which have to be within the table |
-| `peak_percent` | How far through the storm its peak comes, from 0 to 100 |
+| `peak_percent` | How far through the storm its peak comes: 0, or from 1 to 100. It's a percent, such as 35 and not 0.35, so anything between 0 and 1 is refused |
 | `step_min` | The time step that it's built in, which has to divide `minutes` |
 | `output_step_min` | The time step of the files, or blank to keep `step_min` |
 | `from_degrees`, `speed_kmh` | The bearing that it comes **from** (270 is from the west), and its speed. Leave both blank for a storm that falls everywhere at once |

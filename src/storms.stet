@@ -1,8 +1,7 @@
 // Reads the storms that the engineer wants, and plans each one.
 import ./areas { Area }
-import ./hyetograph { Percent }
 import ./names { Names }
-import ./plan { Obstacle, Plan, Storm }
+import ./plan { Obstacle, Peak, Plan, Storm }
 import ./rainfall { Table }
 import ./sheet { Cell, Refusal, Row, Sheet }
 import ./travel { Bearing, KilometersPerHour, Motion }
@@ -59,8 +58,14 @@ fn read_motion(from: Cell, speed: Cell) -> Motion? {
   Motion { from: bearing(from), speed: kilometers_per_hour(speed) }
 }
 
-fn percent(cell: Cell) -> Percent {
-  if TwoPlaces.read(cell.text) is some(number) and Percent.of(number) is some(peak) { return peak }
+fn percent(cell: Cell) -> Peak {
+  if TwoPlaces.read(cell.text) is some(number) and Peak.of(number) is some(peak) { return peak }
+
+  // This reads a float, since a ratio often has three decimals, as 0.375 does.
+  if cell.text.to_float() is some(number) and 0 < number < 1 {
+    fail cell.expected("a percent, such as 35 and not 0.35")
+  }
+
   fail cell.expected("a percentage from 0 to 100, with at most two decimals")
 }
 
