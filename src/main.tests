@@ -1340,3 +1340,18 @@ test "peaks of exactly 0 and 1 are percents" with scenarios {
     }
   })
 }
+
+test "a chart shows its area's whole name, however long the storm's is" with scenarios {
+  with_inputs(() => {
+    names = [1, 2, 3, 4].map(number => "Mill Creek Subcatchment {number}")
+    storm = "s".repeat(60)
+    area_rows = names.map(name => "{name},0,0").join("\n")
+    expect run_with("", area_rows, "{storm},60,10,35,5,,,").exit_code == 0
+    overview = read_file("rain/charts/{storm}/_overview.svg") else panic("the overview is missing")
+    for name in names {
+      chart = read_file("rain/charts/{storm}/{name}.svg") else panic("the chart is missing")
+      expect chart.contains("{name}</text>")
+      expect overview.contains(">{name}</text>")
+    }
+  })
+}
