@@ -1,3 +1,4 @@
+import unicode
 import ./storms
 import ./table_file
 
@@ -53,4 +54,102 @@ test "the running total reaches the storm's depth when steps share a bar" {
   frame = Frame { left: 0, top: 0, width: 600, height: 100 }
   total = running_total(frame, List.filled(1200, Depth(1)), 1200).text()
   expect total.contains(" 300,50 ") and total.contains(" 600,0\"")
+}
+
+// The room that a text or a bar takes up. A bar has no text.
+data Shape { left: F64, top: F64, right: F64, bottom: F64, text: Text = "" }
+
+fn Shape.overlaps(self, other: Shape) -> Bool {
+  @left < other.right and other.left < @right and @top < other.bottom and other.top < @bottom
+}
+
+fn attribute(tag: Str, name: Str) -> Str? { (try tag.cut_text(" {name}=\"").1).cut('"').0 }
+
+fn number_in(tag: Str, name: Str) -> F64? { (try attribute(tag, name)).to_float() }
+
+// The viewer chooses the font, so every letter is taken to be as wide as DejaVu Sans's bold Щ,
+// which is a fifth wider than its W.
+fn text_shape(tag: Str) -> Shape {
+  text = (tag.cut('>').1 else panic("the tag isn't closed")).cut('<').0
+  size = number_in(tag, "font-size") else 12.0
+  width = 1.33 * size * F64(unicode.grapheme_count(text))
+  (some(x), some(y)) =
+    (number_in(tag, "x"), number_in(tag, "y")) else panic("the text has no place")
+  left = match attribute(tag, "text-anchor") else "start" {
+    "end" => x - width
+    "middle" => x - width / 2
+    else => x
+  }
+
+  Shape { left, top: y - 0.95 * size, right: left + width, bottom: y + 0.25 * size, text }
+}
+
+// A bar is drawn as "M left bottom V top H right V bottom Z".
+fn bar_shapes(tag: Str) -> List<Shape> {
+  (attribute(tag, "d") else panic("the path is empty")).split('M').list()[1..].map(bar => {
+    numbers = bar.split_in(ascii_set(" VHZ")).filter_map(word => word.to_float())
+    Shape { left: numbers[0], top: numbers[2], right: numbers[3], bottom: numbers[1] }
+  })
+}
+
+// Some text has the name, or both ends of a long one. It's in the picture, and touches nothing
+// else.
+fn shows_clearly(chart: Str, letters: [Text]) -> Bool {
+  var shapes = List<Shape>()
+  for tag in chart.lines() {
+    if tag.starts_with("<text ") { shapes.push(text_shape(tag)) }
+    if tag.starts_with("<path ") { shapes.append(bar_shapes(tag)) }
+  }
+
+  parts = if letters.size <= 40 {
+    [letters.join(""), ""]
+  } else {
+    [letters.first_items(18).join(""), letters.last_items(18).join("")]
+  }
+
+  (some(width), some(height)) =
+    (number_in(chart, "width"), number_in(chart, "height")) else panic("the picture has no size")
+  shapes.any(name => {
+    name.text.cut_text(parts[0]).1 is some(rest)
+      and rest.contains(parts[1])
+      and 0 <= name.left
+      and name.right <= width
+      and 0 <= name.top
+      and name.bottom <= height
+      and shapes.count(other => name.overlaps(other)) == 1
+  })
+}
+
+type StormLetters = Int where 1 <= it <= 240
+type AreaLetters = Int where 1 <= it <= 60
+
+// No two of its letters are the same, and each takes several bytes. Some have an accent.
+fn letters_from(first: Char, count: Int) -> List<Text> {
+  List.filled_by(count, at => {
+    "{Char.of(u32(Int(first) + at)) else never}{if at % 7 == 0 { "\u{308}" } else { "" }}"
+  })
+}
+
+fn expect_clear_names(storm_letters: StormLetters, area_letters: [AreaLetters; 2]) {
+  names = [letters_from('一', area_letters[0]), letters_from('가', area_letters[1])]
+  places = areas.parse("name,east_m,north_m\n{names[0].join("")},0,0\n{names[1].join("")},9000,0\n")
+
+  // Its one step makes a bar as large as a bar can be.
+  plan = plan_of("{"W".repeat(storm_letters)},20,10,0,20,,,")
+  overview = overview_chart(plan, places)
+  for at, letters in names {
+    expect shows_clearly(series_chart(plan, places[at], 0, plan.series(at)), letters)
+    expect shows_clearly(overview, letters)
+  }
+}
+
+test "whatever the names, both charts show each area's clearly" (
+  storm_letters: StormLetters,
+  area_letters: [AreaLetters; 2],
+) {
+  expect_clear_names(storm_letters, area_letters)
+}
+
+test "an area's name is clear at every length around the limit" {
+  for letters in 1..=42 { expect_clear_names(each(1, 60), [letters, 40]) }
 }
