@@ -71,6 +71,9 @@ The output folder has to be new or empty.
 
 Feed your model `depth_mm`, which adds up exactly. The intensity is rounded.
 
+Both kinds of chart show an area's name whole if it has up to 40 characters, however long the storm's
+name is. A longer one keeps its first 20 and its last 19.
+
 ## Allowing for a wetter climate
 Leave the table as it's published, and give the allowance as an option:
 

@@ -9,7 +9,10 @@ import ./units { Delay, Depth, Minutes, TwoPlaces }
 const rain_color = "#2f74b5"
 const total_color = "#c2570c"
 const max_overview_rows = 20
-const row_height = 56.0
+
+// An overview's row has its area's name on a line of its own, above the bars.
+const row_height = 74.0
+const name_height = 24.0
 
 // One area's rain as bars, with its running total as a line.
 pub fn series_chart(plan: Plan, area: Area, delay: Delay, depths: [Depth]) -> Text {
@@ -39,7 +42,9 @@ pub fn series_chart(plan: Plan, area: Area, delay: Delay, depths: [Depth]) -> Te
 
   var subtitle = "{summary(plan)}, peak {units.intensity(heaviest, step)} mm/h"
   if delay > 0 { subtitle.add(", delayed by {delay_text(delay)}") }
-  drawing.document(420, "{plan.storm.name} at {area.name}", subtitle, parts)
+  lead = "{plan.storm.name} at"
+  heading = drawing.heading_with_name(lead, area.name)
+  drawing.document(420, "{lead} {area.name}", heading, subtitle, parts)
 }
 
 // The storm as it crosses the areas: a row for each, in order of arrival and all at one scale.
@@ -61,18 +66,19 @@ pub fn overview_chart(plan: Plan, areas: [Area]) -> Text {
   parts.push(label(24, frame.top - 20, :start, note))
 
   for at, area in shown {
-    row = Frame { ..frame, top: frame.top + row_height * F64(at) + 6, height: row_height - 6 }
-    parts.push(line([(row.left, row.bottom()), (row.right(), row.bottom())], "#9aa5b1"))
+    top = frame.top + row_height * F64(at) + name_height
+    row = Frame { ..frame, top, height: row_height - name_height }
+    parts.push(line([(24.0, row.bottom()), (row.right(), row.bottom())], "#9aa5b1"))
     parts.push(drawing.bars(row, rows[at], F64(heaviest), rain_color))
-    name = drawing.shortened(areas[area].name, 20)
-    parts.push(label(row.left - 10, row.bottom() - 20, :end, name, "#1b2733"))
-    parts.push(label(row.left - 10, row.bottom() - 5, :end, "+{delay_text(plan.delays[area])}"))
+    parts.push(label(24, row.top - 6, :start, drawing.fitted_name(areas[area].name), "#1b2733"))
+    parts.push(label(24, row.top + 10, :start, "+{delay_text(plan.delays[area])}"))
   }
 
   title = "{plan.storm.name} in every area"
   drawing.document(
     frame.bottom() + 54,
     title,
+    drawing.heading(title),
     "{summary(plan)}, {motion_text(plan.storm.motion)}",
     parts,
   )

@@ -29,14 +29,14 @@ test "a series is drawn in its output steps, on the storm's whole clock" {
 
 test "each row of an overview has its own area's rain" {
   chart = overview_chart(westward_plan(), two_areas())
-  first = Frame { left: 170, top: 102, width: 600, height: 50 }
+  first = Frame { left: 170, top: 120, width: 600, height: 50 }
   expect chart.contains("The tallest bar is 66.00 mm/h.")
   expect chart.contains(drawing.bars(first, east_rain, 1100, rain_color).text())
   expect chart.contains(
-    drawing.bars(Frame { ..first, top: 158 }, west_rain, 1100, rain_color).text()
+    drawing.bars(Frame { ..first, top: 194 }, west_rain, 1100, rain_color).text()
   )
 
-  whole = Frame { ..first, top: 96, height: 112 }
+  whole = Frame { ..first, top: 96, height: 148 }
   expect drawing.time_axis(whole, 60).all(part => chart.contains(part.text()))
 }
 
@@ -45,7 +45,7 @@ test "an overview's scale fits its wettest row, even if that isn't the first" {
   expect plan.series(0) == [1600, 1100] and plan.series(1) == [500, 2200]
 
   chart = overview_chart(plan, two_areas())
-  second = Frame { left: 170, top: 158, width: 600, height: 50 }
+  second = Frame { left: 170, top: 194, width: 600, height: 50 }
   expect chart.contains("The tallest bar is 44.00 mm/h.")
   expect chart.contains(drawing.bars(second, [500, 2200], 2200, rain_color).text())
 }
@@ -151,5 +151,5 @@ test "whatever the names, both charts show each area's clearly" (
 }
 
 test "an area's name is clear at every length around the limit" {
-  for letters in 1..=42 { expect_clear_names(each(1, 60), [letters, 40]) }
+  expect_clear_names(each(1, 60), [each(1..=42), 40])
 }

@@ -24,18 +24,49 @@ pub type Anchor = start | middle | end
 pub fn pixels(value: F64) -> Text { value.to_fixed(2).without_trailing_zeros() }
 
 // Cuts a text that would run off the chart.
-pub fn shortened(text: Str, max_letters: Size) -> Text {
+fn shortened(text: Str, max_letters: Size) -> Text {
   if unicode.grapheme_count(text) <= max_letters { return text }
   "{unicode.first_graphemes(text, max_letters - 1)}…"
 }
 
-pub fn document(height: F64, title: Str, subtitle: Str, parts: [Html]) -> Text {
+// The viewer chooses the font, so these limits allow for letters a third wider than the font's
+// size. An area's name gets a line to itself, unless it's in a heading that's short enough.
+const max_name_letters = 40
+const max_short_heading_letters = 32
+
+// A long name loses its middle, since areas often differ only at the end.
+pub fn fitted_name(name: Str) -> Text {
+  letters = unicode.graphemes(name).list()
+  if letters.size <= max_name_letters { return name }
+  kept = max_name_letters / 2
+  "{letters.first_items(kept).join("")}…{letters.last_items(kept - 1).join("")}"
+}
+
+pub fn heading(title: Str) -> Html { heading_line(32, 18, title) }
+
+pub fn heading_with_name(lead: Str, name: Str) -> Html {
+  title = "{lead} {name}"
+  if unicode.grapheme_count(title) <= max_short_heading_letters { return heading(title) }
+  "{heading_line(19, 14, lead)}\n{heading_line(36, 14, fitted_name(name))}"
+}
+
+fn heading_line(y: Int, size: Int, text: Str) -> Html {
+  "<text x=\"24\" y=\"{y}\" font-size=\"{size}\" font-weight=\"bold\" fill=\"#1b2733\">{shortened(text, 64)}</text>"
+}
+
+pub fn document(
+  height: F64,
+  title: Str,
+  heading_lines: Html,
+  subtitle: Str,
+  parts: [Html],
+) -> Text {
   size = "0 0 {pixels(width)} {pixels(height)}"
   svg: Html = """
     <svg xmlns="http://www.w3.org/2000/svg" width="{pixels(width)}" height="{pixels(height)}" viewBox="{size}" font-family="sans-serif" font-size="12">
     <title>{title}</title>
     <rect width="{pixels(width)}" height="{pixels(height)}" fill="#ffffff"/>
-    <text x="24" y="32" font-size="18" font-weight="bold" fill="#1b2733">{shortened(title, 64)}</text>
+    {heading_lines}
     <text x="24" y="54" font-size="13" fill="#52606d">{subtitle}</text>
     {parts}</svg>
 
@@ -112,6 +143,10 @@ expect [1, 7, 11, 80, 81, 2288, 5001].map(n => round_number_from(n))
   == [1, 8, 15, 80, 100, 2500, 6000]
 
 expect shortened("Östra", 5) == "Östra" and shortened("Östra", 4) == "Öst…"
+
+expect fitted_name("Mill Creek Subcatchment North of Rail Yard 12")
+  == "Mill Creek Subcatchm…rth of Rail Yard 12"
+
 expect time_marks(60) == (:minutes, 5)
 expect time_marks(1500) == (:hours, 3)
 expect time_marks(30 * 1440) == (:days, 3)
