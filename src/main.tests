@@ -1,5 +1,6 @@
 // These tests run the real main on a simulated machine.
 import csv
+import file_details
 import unix
 import server/scenarios { CommandResult, read_file, run_command, write_file }
 import ./curve { Curve }
@@ -1353,5 +1354,30 @@ test "a chart shows its area's whole name, however long the storm's is" with sce
       expect chart.contains("{name}</text>")
       expect overview.contains(">{name}</text>")
     }
+  })
+}
+
+fn out_taken(out: Str, inside: Str) -> CommandResult {
+  CommandResult {
+    exit_code: 3,
+    stderr: "designstorm: {out} already exists. --out has to be new, or an empty folder that you own and not a link. If {out} is a folder, choose a new one inside it, such as {inside}\n",
+  }
+}
+
+// Anyone may write to it.
+fn make_team_folder(owner: Int) {
+  scenarios.main_host().run_function(() => {
+    io.make_folders("team")
+    file_details.chmod("team", 0o777)
+    file_details.chown("team", owner, none)
+  })
+}
+
+test "a colleague's empty folder is refused for its owner, and one inside it works" with scenarios {
+  with_inputs(() => {
+    make_team_folder(1234)
+    expect run_command(command.replace("--out rain", "--out team"))
+      == out_taken("team", "team/rain")
+    expect run_command(command.replace("--out rain", "--out team/rain")).exit_code == 0
   })
 }
