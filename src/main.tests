@@ -1381,3 +1381,41 @@ test "a colleague's empty folder is refused for its owner, and one inside it wor
     expect run_command(command.replace("--out rain", "--out team/rain")).exit_code == 0
   })
 }
+
+type Occupant = folder | link_to_folder | file
+
+test "whatever is at --out is used or left alone, just as the message says, and its advice works"
+    with scenarios {
+  occupant = each(Occupant.all)
+  (is_mine, is_empty, slash) = (each(true, false), each(true, false), each("", "/"))
+  name = match occupant {
+    :folder => "team"
+    :link_to_folder => "link"
+    :file => "file"
+  }
+
+  with_inputs(() => {
+    make_team_folder(if is_mine { 0 } else { 1234 })
+    if not is_empty { write_file("team/notes", "theirs") }
+    write_file("file", "mine")
+    scenarios.main_host().run_function(() => file_details.make_symlink("team", "link"))
+    before = (names_on_disk(), files_in("team"), team_owner())
+
+    outcome = run_command(command.replace("--out rain", "--out {name}{slash}"))
+    if occupant is :folder and is_mine and is_empty {
+      expect outcome.exit_code == 0
+      return
+    }
+
+    expect outcome == out_taken("{name}{slash}", "{name}/rain")
+    expect (names_on_disk(), files_in("team"), team_owner()) == before
+    expect read_file("file") == "mine"
+    if occupant is not :file {
+      expect run_command(command.replace("--out rain", "--out {name}/rain")).exit_code == 0
+    }
+  })
+}
+
+fn team_owner() -> Int? {
+  scenarios.main_host().run_function(() => file_details.metadata("team", follow: false)?.user)
+}
