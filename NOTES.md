@@ -100,6 +100,7 @@ The rest:
 - The folder above the output has to exist, and the output can't be a link or `.`. An empty output
   folder is swapped for a new one, which doesn't keep its group or its access list.
 - Ctrl-C, SIGTERM or SIGHUP removes the unfinished files. A kill, a second Ctrl-C or a power cut
-  leaves them in a hidden folder beside the output, until the next run with the same `--out`.
+  leaves them in a hidden folder beside the output, until that user's next run with the same `--out`.
+  Anyone else's run is refused as busy.
 - An overview shows at most 20 areas, spread from the first reached to the last. In a chart of more
   than 600 steps, each bar shows the heaviest of several.

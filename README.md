@@ -58,7 +58,8 @@ Degrees that span 5 or more aren't noticed.
 | `from_degrees`, `speed_kmh` | The bearing that it comes **from** (270 is from the west), and its speed. Leave both blank for a storm that falls everywhere at once |
 
 ## What you get
-The output folder has to be new or empty.
+The output folder has to be new, or an empty one that you own. Someone else's is refused and left
+alone, even if it's empty and you may write to it. Give a new folder inside it, as in `--out team/rain`.
 
 | File | Holds |
 |-|-|

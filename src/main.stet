@@ -101,13 +101,19 @@ fn save(folder: cli.File, plans: [Plan], places: [Area], joint: Simulation?, all
     if e.code == "canceled" { fail Failure { outcome: :unwritable, messages: [] } }
 
     message = if e.code == "exists" {
-      "{folder.text()} already exists and isn't an empty folder. Remove it, or choose another --out"
+      taken_message(folder.text())
     } else {
       "can't write the output: {e.operator_message()}"
     }
 
     fail Failure { outcome: :unwritable, messages: [message] }
   }
+}
+
+// The save doesn't say what's in its way, so this has to be true of a file, a link and any folder.
+fn taken_message(out: Str) -> Text {
+  inside = "{out.trim_suffix("/")}/rain"
+  "{out} already exists. --out has to be new, or an empty folder that you own and not a link. If {out} is a folder, choose a new one inside it, such as {inside}"
 }
 
 fn add_files(edit tree: TreeWriter, plans: [Plan], places: [Area]) {

@@ -158,11 +158,7 @@ test "an earlier run's files are never overwritten" with scenarios {
   with_inputs(() => {
     expect run_command(command).exit_code == 0
     write_file("rain/runs.csv", "my notes")
-    expect run_command(command) == CommandResult {
-      exit_code: 3,
-      stderr: "designstorm: rain already exists and isn't an empty folder. Remove it, or choose another --out\n",
-    }
-
+    expect run_command(command) == out_taken("rain", "rain/rain")
     expect read_file("rain/runs.csv") == "my notes"
   })
 }
