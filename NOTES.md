@@ -4,9 +4,9 @@
 - Is it right to refuse a ditto mark that has a space after it? The ticket has other quoted cells read
   as before, but `M," ,1000,0` above `N,",9000,0` would lose N, against rule 15. So that's refused
   where the closing mark also stands alone, on a later line.
-- Should a quoted cell that holds what look like whole rows be refused? A quote that touches text
-  isn't taken for a lone mark. So `M,"clay,1000,0` above `N,6",9000,0` is one area with a note of two
-  lines, as it is in a spreadsheet.
+- Should a quoted cell that holds what look like whole rows be refused? An opening quote that touches
+  text isn't taken for a lone mark, and any later quote may close it, even a ditto mark. So
+  `M,"clay,1000,0` above `N,",9000,0` is still one area with a note of two lines, as in a spreadsheet.
 
 ## Rules that must always hold
 1. Every series adds up to its storm's depth exactly, in hundredths of a millimeter, whatever its

@@ -264,6 +264,8 @@ output folder.
 - Refusing positions that look like longitude and latitude.
 - Reading the inputs, refusing ditto marks and naming cells, the text of the series and run list, and
   the charts.
+- That an area's name fits in its charts, with letters up to a third wider than the font's size. The
+  viewer chooses the font.
 - Reading `--uplift`, its line in the summary and `uplift.txt`, and which cells are named as beyond
   its bands or raised too far.
 - That the command hands the raised table to the storms. Its files are compared with those from a
