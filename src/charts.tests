@@ -1,13 +1,13 @@
 import unicode
+import ./samples { areas_csv, storms_csv }
 import ./storms
 import ./table_file
 
-fn two_areas() -> List<Area> { areas.parse("name,east_m,north_m\nWest,0,0\nEast,9000,0\n") }
+fn two_areas() -> List<Area> { areas.parse(areas_csv("West,0,0\nEast,9000,0")) }
 
 fn plan_of(row: Str) -> Plan {
-  header = "name,minutes,years,peak_percent,step_min,output_step_min,from_degrees,speed_kmh"
   table = table_file.parse("minutes,10\n20,22\n40,27\n")
-  storms.parse("{header}\n{row}\n", table, two_areas())[0]
+  storms.parse(storms_csv(row), table, two_areas())[0]
 }
 
 // A storm from the east, built in 20-minute steps of 22 and 5 mm and written in 10-minute steps.
@@ -132,7 +132,7 @@ fn letters_from(first: Char, count: Int) -> List<Text> {
 
 fn expect_clear_names(storm_letters: StormLetters, area_letters: [AreaLetters; 2]) {
   names = [letters_from('一', area_letters[0]), letters_from('가', area_letters[1])]
-  places = areas.parse("name,east_m,north_m\n{names[0].join("")},0,0\n{names[1].join("")},9000,0\n")
+  places = areas.parse(areas_csv("{names[0].join("")},0,0\n{names[1].join("")},9000,0"))
 
   // Its one step makes a bar as large as a bar can be.
   plan = plan_of("{"W".repeat(storm_letters)},20,10,0,20,,,")

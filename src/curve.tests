@@ -1,10 +1,8 @@
-import ./samples { Gains }
+import ./samples { Gains, curve_of }
 import ./table_file
 
-fn curve_of(text: Str, years: Years) -> Curve? { Curve.of(table_file.parse(text), years) }
-
 fn depth_of(text: Str, years: Years, minutes: Minutes) -> Depth {
-  (curve_of(text, years) else panic("the test stays inside its table")).depth(minutes)
+  curve_of(table_file.parse(text), years).depth(minutes)
 }
 
 const sample = "minutes,2,50\n10,10,20\n90,40,45\n"
@@ -30,7 +28,7 @@ test "rain is steady within the table's shortest duration" {
 }
 
 test "a return period beyond the table has no curve" {
-  expect curve_of(sample, each(1.99, 50.01)) is none
+  expect Curve.of(table_file.parse(sample), each(1.99, 50.01)) is none
 }
 
 fn city_depth(years: Years, minutes: Minutes) -> Depth {
@@ -80,7 +78,7 @@ test "between any two columns, depth is on the line that joins those two" (
   for right in 1..periods.size {
     (low, high) = (periods[right - 1], periods[right])
     years = Years(units.TwoPlaces.units(low.units + (high.units - low.units) * way / 8))
-    curve = Curve.of(table, years) else panic("that's inside the table")
+    curve = curve_of(table, years)
     for at, row in table.grid.rows {
       from = (F64(low).log10(), F64(row.totals[right - 1]))
       to = (F64(high).log10(), F64(row.totals[right]))
@@ -95,7 +93,7 @@ test "between any two rows, depth is on the line that joins those two" (
 ) {
   table = samples.table_of(gains)
   for years in table.grid.years {
-    curve = Curve.of(table, years) else panic("that's a column of the table")
+    curve = curve_of(table, years)
     for at in 1..curve.points.size {
       (shorter, longer) = (curve.points[at - 1], curve.points[at])
       minutes = shorter.minutes + (longer.minutes - shorter.minutes) * way / 8
@@ -132,16 +130,14 @@ fn never_falls_by_the_minute(curve: Curve) -> Bool {
 }
 
 test "no minute of any city's curve takes rain away" (gains: Gains, way: Eighths) {
-  curve =
-    Curve.of(samples.table_of(gains), Years(2 + 12 * way)) else panic("that's inside the table")
+  curve = curve_of(samples.table_of(gains), Years(2 + 12 * way))
   expect never_falls_by_the_minute(curve)
 }
 
 // The flattest line is where one minute's float is closest to the next.
 test "no minute of a year takes rain away, on the flattest line or the steepest" {
-  curve = curve_of("minutes,2\n1,{each("99999.99", "0.01")}\n527040,100000\n", 2)
-    else panic("that's the table's column")
-  expect never_falls_by_the_minute(curve)
+  table = table_file.parse("minutes,2\n1,{each("99999.99", "0.01")}\n527040,100000\n")
+  expect never_falls_by_the_minute(curve_of(table, 2))
 }
 
 test "a slightly rarer storm has no less rain on either side of a column" (
@@ -150,10 +146,9 @@ test "a slightly rarer storm has no less rain on either side of a column" (
 ) {
   table = samples.table_of(gains)
   for column in table.grid.years[1..5] {
-    depths = [column - 0.01, column, column + 0.01].map(years => {
-      (Curve.of(table, years) else panic("that's inside the table")).depth(5 + 179 * way)
-    })
-
+    depths = [column - 0.01, column, column + 0.01].map(
+      years => curve_of(table, years).depth(5 + 179 * way)
+    )
     expect depths.is_sorted()
   }
 }

@@ -1,4 +1,4 @@
-import ./samples { Gains }
+import ./samples { Gains, curve_of }
 import ./table_file
 
 test "a central peak alternates, beginning after the peak" {
@@ -45,7 +45,7 @@ fn wettest(depths: [Depth], width: Size) -> Int? {
 
 test "the wettest stretch of each length holds the table's depth for that length" {
   table = table_file.parse("minutes,2\n5,8.1\n10,12.4\n30,21.03\n60,26\n120,31.5\n")
-  curve = Curve.of(table, 2) else panic("that's the table's column")
+  curve = curve_of(table, 2)
   depths = design(curve, 120, 5, each(0, 20, 37.5, 50, 100))
   for point in curve.points { expect wettest(depths, point.minutes / 5) == point.total }
 }
@@ -60,8 +60,7 @@ test "a city's storm has each shorter storm's depth, to within a hundredth" (
   count: Count,
   peak: Percent,
 ) {
-  curve = Curve.of(table_file.parse(samples.city_csv), TwoPlaces.units(rarity))
-    else panic("that's inside the table")
+  curve = curve_of(samples.city_table(), TwoPlaces.units(rarity))
   depths = design(curve, count * step, step, peak)
   for width in 1..=count {
     rain = wettest(depths, width) else panic("the storm is that long")
@@ -77,8 +76,7 @@ test "for any table, the wettest stretch has the heaviest of what each step adds
   count: Count,
   peak: Percent,
 ) {
-  curve =
-    Curve.of(samples.table_of(gains), TwoPlaces.units(rarity)) else panic("that's inside the table")
+  curve = curve_of(samples.table_of(gains), TwoPlaces.units(rarity))
   added = unrounded_blocks(curve, count, step)
   depths = design(curve, count * step, step, peak)
   for width in 1..=count {
@@ -90,7 +88,7 @@ test "for any table, the wettest stretch has the heaviest of what each step adds
 }
 
 test "rain that gets more intense with duration has its heaviest step at the peak" {
-  curve = Curve.of(table_file.parse("minutes,2\n5,5\n10,12\n"), 2) else panic("that's the column")
+  curve = curve_of(table_file.parse("minutes,2\n5,5\n10,12\n"), 2)
   expect design(curve, 10, 5, 0) == [700, 500]
 }
 
@@ -139,8 +137,7 @@ test "for any table and step, rounding moves at most 0.02 mm into or out of any 
   length: UpToADay,
   peak: Percent,
 ) {
-  curve =
-    Curve.of(samples.table_of(gains), TwoPlaces.units(rarity)) else panic("that's inside the table")
+  curve = curve_of(samples.table_of(gains), TwoPlaces.units(rarity))
   count = length / step
   depths = design(curve, count * step, step, peak)
   expect most_moved(depths, unrounded_storm(curve, count, step, peak)) <= 2
@@ -149,7 +146,7 @@ test "for any table and step, rounding moves at most 0.02 mm into or out of any 
 test "nor does it move more in a year of minutes, however light or heavy the rain" {
   year = units.minutes_in_year
   table = table_file.parse("minutes,2\n5,7.1\n{year},{each("7.2", "900", "100000")}\n")
-  curve = Curve.of(table, 2) else panic("that's the table's column")
+  curve = curve_of(table, 2)
   depths = design(curve, year - 1, 1, 37.5)
   expect most_moved(depths, unrounded_storm(curve, year - 1, 1, 37.5)) <= 2
 }
@@ -161,7 +158,6 @@ test "light rain falls a hundredth at a time, and the peak rounds up" {
 }
 
 test "steady rain stays steady, though its floats are a little off" {
-  curve =
-    Curve.of(table_file.parse("minutes,2\n5,3.5\n600,420\n"), 2) else panic("that's the column")
+  curve = curve_of(table_file.parse("minutes,2\n5,3.5\n600,420\n"), 2)
   expect design(curve, 599, 1, 50) == List.filled(599, Depth(70))
 }

@@ -3,16 +3,12 @@ import csv
 import file_details
 import unix
 import server/scenarios { CommandResult, read_file, run_command, write_file }
-import ./curve { Curve }
 import ./hyetograph
 import ./mass_curve
-import ./samples
+import ./samples { curve_of, storms_header }
 
 const rainfall_csv = "minutes,2,10\n10,10,16\n20,14,22\n30,16,25\n40,17,27\n"
 const areas_csv = "name,east_m,north_m\nWest,0,0\nEast End,9000,0\n"
-
-const storms_header =
-  "name,minutes,years,peak_percent,step_min,output_step_min,from_degrees,speed_kmh"
 
 const storms_csv = "{storms_header}\nsquall,40,10,50,10,,270,36\n"
 const command = "--rainfall rainfall.csv --areas areas.csv --storms storms.csv --out rain"
@@ -353,8 +349,7 @@ test "each storm's series in each area, the run list and the summary are the sam
     (minutes, from) = (count * step, if is_northbound { 180 } else { 270 })
     storms_text.add("s{number},{minutes},{years},{peak},{step},{output_step},{from},3.6\n")
 
-    curve = Curve.of(table_file.parse(samples.city_csv), units.Years(years))
-      else panic("that's inside the table")
+    curve = curve_of(samples.city_table(), units.Years(years))
     shape = hyetograph.design(curve, minutes, step, hyetograph.Percent(peak))
     along = places.map(((east, north)) => if is_northbound { north } else { east })
     (first, last) = (along.min() else never, along.max() else never)
@@ -1093,7 +1088,7 @@ type Lead = Int where -10 <= it <= 30
 // The city's table, typed again with each row raised by the shortest band that covers it.
 fn retyped_city(bands: [(Int, Int)]) -> Text {
   var text = "{samples.city_csv.lines()[0]}\n"
-  for row in table_file.parse(samples.city_csv).grid.rows {
+  for row in samples.city_table().grid.rows {
     (_, percent) = bands.filter(band => band.0 >= row.minutes).min_by(band => band.0)
       else panic("the last band covers the table")
     cells = row.totals.map(total => {

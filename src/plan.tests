@@ -1,4 +1,4 @@
-import ./samples
+import ./samples { curve_of }
 import ./table_file
 
 const west_and_east: List<Position> = [
@@ -54,7 +54,7 @@ fn city_plan(count: Count, step: Minutes, output_step: Minutes, easts: [Offset])
   motion = Motion { from: 270, speed: 3.6 }
   storm = Storm { name: "a", minutes: count * step, years: 20, step, peak: 35, output_step, motion }
   positions = easts.map(east => Position { east: F64(east), north: 0 })
-  Plan(storm, table_file.parse(samples.city_csv), positions)
+  Plan(storm, samples.city_table(), positions)
 }
 
 test "every area gets the designed storm, later by its own delay" (
@@ -63,7 +63,7 @@ test "every area gets the designed storm, later by its own delay" (
   output_step: Step,
   easts: [Offset; 4],
 ) {
-  curve = Curve.of(table_file.parse(samples.city_csv), 20) else panic("that's inside the table")
+  curve = curve_of(samples.city_table(), 20)
   shape = hyetograph.design(curve, count * step, step, 35)
   plan = city_plan(count, step, output_step, easts)
   (first, last) = (easts.min() else never, easts.max() else never)

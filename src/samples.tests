@@ -1,6 +1,18 @@
-// Rainfall tables of a real size, for the tests of other modules.
+// Inputs for the tests of other modules, and the values that are read from them.
+import ./curve { Curve }
 import ./rainfall { Grid, Row, Table, Total }
+import ./table_file
 import ./units { Minutes, Years }
+import ./uplift { Uplift }
+
+pub const storms_header =
+  "name,minutes,years,peak_percent,step_min,output_step_min,from_degrees,speed_kmh"
+
+pub fn storms_csv(rows: Str) -> Text { "{storms_header}\n{rows}\n" }
+
+pub fn areas_csv(rows: Str) -> Text { "name,east_m,north_m\n{rows}\n" }
+
+pub fn uplift_of(text: Str) -> Uplift { Uplift.read(text) else panic("that's an uplift") }
 
 pub const city_csv = """
   minutes,2,5,10,25,50,100
@@ -35,4 +47,10 @@ pub fn table_of(gains: Gains) -> Table {
   }
 
   Table(Grid { years: periods, rows })
+}
+
+pub fn city_table() -> Table { table_file.parse(city_csv) }
+
+pub fn curve_of(table: Table, years: Years) -> Curve {
+  Curve.of(table, years) else panic("the test stays inside its table")
 }

@@ -1,19 +1,18 @@
+import ./samples { areas_csv, storms_csv, storms_header }
 import ./table_file
-
-const header = "name,minutes,years,peak_percent,step_min,output_step_min,from_degrees,speed_kmh"
 
 fn parse_storms(text: Str) -> List<Plan> {
   table = table_file.parse("minutes,2,10\n10,10,16\n40,17,27\n")
-  parse(text, table, areas.parse("name,east_m,north_m\nwest,0,0\neast,9000,0\n"))
+  parse(text, table, areas.parse(areas_csv("west,0,0\neast,9000,0")))
 }
 
 fn problems(rows: Str) -> List<Text> {
-  _ = parse_storms("{header}\n{rows}") catch refused { return refused.problems }
+  _ = parse_storms("{storms_header}\n{rows}") catch refused { return refused.problems }
   []
 }
 
 test "every column is read" {
-  expect parse_storms("{header}\nsquall,30,2.5,37.5,10,4,270,36\n")[0].storm == Storm {
+  expect parse_storms(storms_csv("squall,30,2.5,37.5,10,4,270,36"))[0].storm == Storm {
     name: "squall",
     minutes: 30,
     years: 2.5,
@@ -27,17 +26,17 @@ test "every column is read" {
 test "columns may come in any order and case, and others are ignored" {
   shuffled = "Notes,SPEED_KMH,from_degrees,output_step_min,Peak_Percent,Years,Step_Min,minutes,name"
   expect parse_storms("{shuffled}\nn/a,36,270,4,37.5,2.5,10,30,squall\n")[0].storm
-    == parse_storms("{header}\nsquall,30,2.5,37.5,10,4,270,36\n")[0].storm
+    == parse_storms(storms_csv("squall,30,2.5,37.5,10,4,270,36"))[0].storm
 }
 
 test "with blanks, a storm keeps its step and doesn't move" {
-  storm = parse_storms("{header}\nstill,30,2,50,10,,,\n")[0].storm
+  storm = parse_storms(storms_csv("still,30,2,50,10,,,"))[0].storm
   expect storm.output_step == 10 and storm.motion is none
 }
 
 test "a misspelled heading is refused" {
   expect parse_storms(
-    "{header.replace("output_step", "out_step")}\na,30,2,50,10,1,,\n"
+    "{storms_header.replace("output_step", "out_step")}\na,30,2,50,10,1,,\n"
   ) fails Refusal { problems: [`no column has the heading "output_step_min"`] }
 }
 

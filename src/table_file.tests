@@ -1,5 +1,5 @@
 import random
-import ./samples { Gains }
+import ./samples { Gains, uplift_of }
 
 fn problems(text: Str, allowance: Uplift? = none) -> List<Text> {
   _ = parse(text, allowance) catch refused { return refused.problems }
@@ -93,8 +93,6 @@ test "a table that's in order is read cell for cell, however the file is shuffle
 
   expect parse(text).grid == grid
 }
-
-fn uplift_of(text: Str) -> Uplift { Uplift.read(text) else panic("that's an uplift") }
 
 test "what an uplift can't raise is named by where it is in the file" {
   text = "minutes,10,2\n90,90000,50\n\n60,90000,40\n5,9,4\n"

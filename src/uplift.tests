@@ -1,6 +1,5 @@
+import ./samples { uplift_of }
 import ./table_file
-
-fn uplift_of(text: Str) -> Uplift { Uplift.read(text) else panic("that's an uplift") }
 
 test "each pair is a band" {
   expect uplift_of("1:200,60:40,527040:0").bands == [
