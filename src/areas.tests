@@ -1,7 +1,4 @@
-fn problems(text: Str, needs_gages: Bool = false) -> List<Text> {
-  _ = parse(text, needs_gages) catch refused { return refused.problems }
-  []
-}
+import ./sheet { problems }
 
 test "columns are found by name, and others are ignored" {
   expect parse("North_m,hectares,name,east_m\n-20.125,n/a,Old Town,1e3\n")
@@ -9,13 +6,13 @@ test "columns are found by name, and others are ignored" {
 }
 
 test "two areas can't share a file" {
-  expect problems("name,east_m,north_m\nMölle,0,0\nMÖLLE,1,1\n")
+  expect problems(() => parse("name,east_m,north_m\nMölle,0,0\nMÖLLE,1,1\n"))
     == ["cell A3: cell A2 has the same name"]
 }
 
 test "two areas can't share a gage, and that's reported along with the other bad rows" {
   text = "name,east_m,north_m\nÖ a_b,0,0\nÖ  a b,0,0\nö_A B,0,0\nÖ A_B,0,0\n"
-  expect problems(text, needs_gages: true) == [
+  expect problems(() => parse(text, needs_gages: true)) == [
     "cell A4: cell A2 has the same name as a SWMM gage, where each space becomes _",
     "cell A5: cell A2 has the same name",
   ]
@@ -23,13 +20,17 @@ test "two areas can't share a gage, and that's reported along with the other bad
 
 test "a position has to be a number" {
   east = each("nan", "inf", "1e9", "3 km")
-  expect problems("name,east_m,north_m\na,{east},0\n")
+  expect problems(() => parse("name,east_m,north_m\na,{east},0\n"))
     == ["cell B2: expected meters, from -100000000 to 100000000, but found \"{east}\""]
 }
 
-expect problems("name,east_m,north_m\n../a,0,0\n")[0].starts_with("cell A2: expected a name")
-expect problems("name,east_m\na,0\n") == [`no column has the heading "north_m"`]
-expect problems("name,east_m,north_m,Name\na,0,0,b\n") == ["cell D1: cell A1 has the same heading"]
+expect problems(() => parse("name,east_m,north_m\n../a,0,0\n"))[0]
+  .starts_with("cell A2: expected a name")
+
+expect problems(() => parse("name,east_m\na,0\n")) == [`no column has the heading "north_m"`]
+
+expect problems(() => parse("name,east_m,north_m,Name\na,0,0,b\n"))
+  == ["cell D1: cell A1 has the same heading"]
 
 fn rows_look_like_degrees(rows: Str) -> Bool {
   look_like_degrees(parse("name,east_m,north_m\n{rows}"))

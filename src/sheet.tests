@@ -1,3 +1,9 @@
+// What a file is refused for, which is nothing if `read` accepts it.
+pub fn problems<T>(read: fn() -> T fails Refusal) -> List<Text> {
+  _ = read() catch refused { return refused.problems }
+  []
+}
+
 expect address(4, 2) == "C4"
 expect address(1, 25) == "Z1"
 expect address(1, 26) == "AA1"

@@ -1,10 +1,6 @@
 import random
 import ./samples { Gains, uplift_of }
-
-fn problems(text: Str, allowance: Uplift? = none) -> List<Text> {
-  _ = parse(text, allowance) catch refused { return refused.problems }
-  []
-}
+import ./sheet { problems }
 
 test "rows and columns may come in any order" {
   table = parse("Minutes,10,0.5\n60,30,12.25\n5,9.5,4\n")
@@ -16,7 +12,7 @@ test "rows and columns may come in any order" {
 }
 
 test "cells are named by where they are in the file, and not in the sorted table" {
-  expect problems("minutes,10,2\n\n60,11,12\n5,11.5,4\n") == [
+  expect problems(() => parse("minutes,10,2\n\n60,11,12\n5,11.5,4\n")) == [
     "a rarer storm brings less rain: cell B3 (60 min, 10-year: 11.00 mm) is below cell C3 (60 min, 2-year: 12.00 mm)",
     "a longer storm brings less rain: cell B3 (60 min, 10-year: 11.00 mm) is below cell B4 (5 min, 10-year: 11.50 mm)",
   ]
@@ -24,22 +20,24 @@ test "cells are named by where they are in the file, and not in the sorted table
 
 test "a depth is never rounded, and can't be zero or negative" {
   depth = each("1.005", "0", "-1", "100000.01", "12 mm")
-  expect problems("minutes,2\n5,{depth}\n") == [
+  expect problems(() => parse("minutes,2\n5,{depth}\n")) == [
     "cell B2: expected a depth from 0.01 to 100000 mm, with at most two decimals, but found \"{depth}\"",
   ]
 }
 
-expect problems("minutes,2,5\n5,1\n")
+expect problems(() => parse("minutes,2,5\n5,1\n"))
   == ["cell C2: expected a depth from 0.01 to 100000 mm, with at most two decimals, but it's empty"]
 
-expect problems("minutes,2\n5,1\n5,2\n") == ["cell A3: row 2 is for 5 minutes too"]
-expect problems("minutes,2,2.0\n5,1,1\n") == ["cell C1: cell B1 has the same return period"]
+expect problems(() => parse("minutes,2\n5,1\n5,2\n")) == ["cell A3: row 2 is for 5 minutes too"]
 
-expect problems("hours,2\n5,1\n")
+expect problems(() => parse("minutes,2,2.0\n5,1,1\n"))
+  == ["cell C1: cell B1 has the same return period"]
+
+expect problems(() => parse("hours,2\n5,1\n"))
   == [`cell A1: expected "minutes", and return periods to the right of it, but found "hours"`]
 
-expect problems("minutes\n5\n").size == 1
-expect problems("minutes,0\n5,1\n")[0].starts_with("cell B1: expected a return period")
+expect problems(() => parse("minutes\n5\n")).size == 1
+expect problems(() => parse("minutes,0\n5,1\n"))[0].starts_with("cell B1: expected a return period")
 
 type Small = Int where 1 <= it <= 4  // With so few depths, there are many ties and many faults.
 
@@ -72,7 +70,7 @@ test "every pair of neighbors that's out of order is named once, however the fil
     }
   }
 
-  expect problems(text).sorted() == expected.sorted()
+  expect problems(() => parse(text)).sorted() == expected.sorted()
 }
 
 test "a table that's in order is read cell for cell, however the file is shuffled" (
@@ -96,25 +94,27 @@ test "a table that's in order is read cell for cell, however the file is shuffle
 
 test "what an uplift can't raise is named by where it is in the file" {
   text = "minutes,10,2\n90,90000,50\n\n60,90000,40\n5,9,4\n"
-  expect problems(text, uplift_of("89:20")) == [
+  expect problems(() => parse(text, uplift_of("89:20"))) == [
     "an uplift of 20% raises cell B4 (60 min, 10-year: 90000.00 mm) above 100000 mm",
     "cell A2: 90 minutes is longer than the uplift's last band",
   ]
 }
 
 test "a row beyond the last band is refused even if nothing is added" {
-  expect problems("minutes,2\n5,4\n60,12\n", uplift_of("59:0"))
+  expect problems(() => parse("minutes,2\n5,4\n60,12\n", uplift_of("59:0")))
     == ["cell A3: 60 minutes is longer than the uplift's last band"]
 }
 
 test "an uplift that leaves a longer storm with less rain is refused, with the raised depths" {
-  expect problems("minutes,10,2\n120,33,24\n60,30,20\n", uplift_of("60:40,1440:20")) == [
+  text = "minutes,10,2\n120,33,24\n60,30,20\n"
+  expect problems(() => parse(text, uplift_of("60:40,1440:20"))) == [
     "after the uplift, a longer storm brings less rain: cell B2 (120 min, 10-year: 39.60 mm) is below cell B3 (60 min, 10-year: 42.00 mm)",
   ]
 }
 
 test "a table that's out of order is refused as it's published, even if an uplift would hide that" {
-  expect problems("minutes,2\n60,30\n120,29\n", uplift_of(each("60:0,120:50", "60:0"))) == [
+  uplift = uplift_of(each("60:0,120:50", "60:0"))
+  expect problems(() => parse("minutes,2\n60,30\n120,29\n", uplift)) == [
     "a longer storm brings less rain: cell B3 (120 min, 2-year: 29.00 mm) is below cell B2 (60 min, 2-year: 30.00 mm)",
   ]
 }
