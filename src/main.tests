@@ -5,6 +5,7 @@ import unix
 import server/scenarios { CommandResult, read_file, run_command, write_file }
 import ./hyetograph
 import ./mass_curve
+import ./models { gauged }
 import ./samples { curve_of, storms_header }
 
 const rainfall_csv = "minutes,2,10\n10,10,16\n20,14,22\n30,16,25\n40,17,27\n"
@@ -308,28 +309,6 @@ data Wanted {
 
 type Period = Int where 2 <= it <= 100
 type Near = Int where 0 <= it <= 3000
-
-// Pours the storm a second at a time after the delay, and reads the gauge after each step.
-fn gauged(
-  shape: [units.Depth],
-  step: Int,
-  delay: Int,
-  padding: Int,
-  output_step: Int,
-) -> List<Int> {
-  parts = step * 60  // This many make a hundredth of a millimeter.
-  var poured = List.filled(delay, 0)
-  for depth in shape { poured.grow_by(parts, depth) }
-  poured.grow_by(padding, 0)
-
-  var depths = List<Int>(), exact = 0
-  for seconds in poured.chunks(output_step * 60) {
-    exact += seconds.sum()
-    depths.push((exact + parts / 2) / parts - depths.sum())
-  }
-
-  depths
-}
 
 fn two_places(hundredths: Int) -> Text { "{hundredths / 100}.{(hundredths % 100).zero_pad(2)}" }
 

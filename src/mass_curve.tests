@@ -1,3 +1,5 @@
+import ./models { gauged }
+
 fn moved(depths: [Depth], from_step: Minutes, delay: Delay, to_step: Minutes) -> List<Depth> {
   curve = MassCurve(depths, from_step)
   curve.series(delay, to_step, curve.steps_needed(delay, to_step))
@@ -36,18 +38,7 @@ test "a series matches rain that's poured a second at a time" (
   delay: ShortDelay,
   to_step: ShortStep,
 ) {
-  // Each second's rain is counted in parts, of which `parts` make a hundredth of a millimeter.
-  parts = from_step * 60
-  var poured = List.filled(delay, 0)
-  for depth in rain { poured.grow_by(parts, Int(depth)) }
-
-  series = moved(rain.map(depth => Depth(depth)), from_step, delay, to_step)
-  var exact = 0, steps = 0
-  for seconds in poured.chunks(to_step * 60) {
-    exact += seconds.sum()
-    steps += 1
-    expect 2 * (series[..steps].sum() * parts - exact).abs() <= parts
-  }
-
-  expect series.size == steps
+  shape = rain.map(depth => Depth(depth))
+  expect moved(shape, from_step, delay, to_step).map(depth => Int(depth))
+    == gauged(shape, from_step, delay, 0, to_step)
 }

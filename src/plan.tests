@@ -1,3 +1,4 @@
+import ./models { gauged }
 import ./samples { curve_of }
 import ./table_file
 
@@ -68,21 +69,8 @@ test "every area gets the designed storm, later by its own delay" (
   plan = city_plan(count, step, output_step, easts)
   (first, last) = (easts.min() else never, easts.max() else never)
   for area, east in easts {
-    // Each second's rain is counted in parts, of which `parts` make a hundredth of a millimeter.
-    parts = step * 60
-    var poured = List.filled(east - first, 0)
-    for depth in shape { poured.grow_by(parts, depth) }
-    poured.grow_by(last - east, 0)
-
-    series = plan.series(area)
-    var exact = 0, steps = 0
-    for seconds in poured.chunks(output_step * 60) {
-      exact += seconds.sum()
-      steps += 1
-      expect 2 * (series[..steps].sum() * parts - exact).abs() <= parts
-    }
-
-    expect series.size == steps
+    expect plan.series(area).map(depth => Int(depth))
+      == gauged(shape, step, east - first, last - east, output_step)
   }
 }
 
