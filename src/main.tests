@@ -6,31 +6,52 @@ import server/scenarios { CommandResult, read_file, run_command, write_file }
 import ./hyetograph
 import ./mass_curve
 import ./models { gauged }
-import ./samples { curve_of, storms_header }
+import ./samples { areas_csv, curve_of, storms_csv, storms_header }
 
-const rainfall_csv = "minutes,2,10\n10,10,16\n20,14,22\n30,16,25\n40,17,27\n"
-const areas_csv = "name,east_m,north_m\nWest,0,0\nEast End,9000,0\n"
+// The text of the three files that a run is given.
+pub data Inputs { rainfall: Text, areas: Text, storms: Text }
 
-const storms_csv = "{storms_header}\nsquall,40,10,50,10,,270,36\n"
-const command = "--rainfall rainfall.csv --areas areas.csv --storms storms.csv --out rain"
+// The areas and storms are given without their headings.
+pub fn Inputs.new(table: Str, area_rows: Str, storm_rows: Str) -> Inputs {
+  Inputs { rainfall: table, areas: areas_csv(area_rows), storms: storms_csv(storm_rows) }
+}
+
+pub const short_table = "minutes,2,10\n10,10,16\n20,14,22\n30,16,25\n40,17,27\n"
+
+// One storm crosses two areas.
+pub const usual = Inputs(short_table, "West,0,0\nEast End,9000,0", "squall,40,10,50,10,,270,36")
+
 const lowered = "  note: the output step lowers the peak from"
 
 fn no_row_note(shortest: Int, step: Int) -> Text {
   "  note: the table has no row under {shortest} min, so the peak in {step} min steps may be too low"
 }
 
-fn with_inputs(scene: fn()) {
+// Plays the scene on a simulated machine that has these files in its working folder.
+pub fn with_inputs(inputs: Inputs, scene: fn()) {
   scenarios.run(
     main,
     autostart: false,
-    files: [("rainfall.csv", rainfall_csv), ("areas.csv", areas_csv), ("storms.csv", storms_csv)],
+    files: [
+      ("rainfall.csv", inputs.rainfall),
+      ("areas.csv", inputs.areas),
+      ("storms.csv", inputs.storms),
+    ],
     scene,
   )
 }
 
+pub fn command(options: Str = "", out: Str = "rain") -> Text {
+  "--rainfall rainfall.csv --areas areas.csv --storms storms.csv --out {out} {options}".trim()
+}
+
+pub fn run_program(options: Str = "", out: Str = "rain") -> CommandResult {
+  run_command(command(options, out))
+}
+
 test "a storm crosses two areas" with scenarios {
-  with_inputs(() => {
-    expect run_command(command) == CommandResult {
+  with_inputs(usual, () => {
+    expect run_program() == CommandResult {
       stdout: "squall: 27.00 mm in 40 min\n{lowered} 96.00 to 66.00 mm/h at East End\nWrote 2 series to rain\n",
     }
 
@@ -54,8 +75,8 @@ test "a storm crosses two areas" with scenarios {
 }
 
 test "each series has a chart" with scenarios {
-  with_inputs(() => {
-    expect run_command(command).exit_code == 0
+  with_inputs(usual, () => {
+    expect run_program().exit_code == 0
     chart = read_file("rain/charts/squall/East End.svg") else panic("the chart is missing")
     expect chart.contains("<title>squall at East End</title>")
     expect chart.contains(
@@ -69,9 +90,9 @@ test "each series has a chart" with scenarios {
 }
 
 test "a storm's overview lists the areas as it reaches them" with scenarios {
-  with_inputs(() => {
-    write_file("storms.csv", storms_csv.replace("270", "90"))
-    expect run_command(command).exit_code == 0
+  with_inputs(usual, () => {
+    write_file("storms.csv", usual.storms.replace("270", "90"))
+    expect run_program().exit_code == 0
     chart = read_file("rain/charts/squall/_overview.svg") else panic("the chart is missing")
     expect chart.contains("moving from 90° at 36 km/h")
     expect chart.contains("The tallest bar is 96.00 mm/h.<")
@@ -83,9 +104,9 @@ test "a storm's overview lists the areas as it reaches them" with scenarios {
 }
 
 test "a table with less rain in a longer storm is refused, with the cells named" with scenarios {
-  with_inputs(() => {
-    write_file("rainfall.csv", rainfall_csv.replace("17,27", "17,24"))
-    expect run_command(command) == CommandResult {
+  with_inputs(usual, () => {
+    write_file("rainfall.csv", short_table.replace("17,27", "17,24"))
+    expect run_program() == CommandResult {
       exit_code: 1,
       stderr: "designstorm: rainfall.csv: a longer storm brings less rain: cell C5 (40 min, 10-year: 24.00 mm) is below cell C4 (30 min, 10-year: 25.00 mm)\n",
     }
@@ -95,9 +116,9 @@ test "a table with less rain in a longer storm is refused, with the cells named"
 }
 
 test "one bad storm stops them all" with scenarios {
-  with_inputs(() => {
-    write_file("storms.csv", "{storms_csv}flood,40,100,50,10\n")
-    expect run_command(command) == CommandResult {
+  with_inputs(usual, () => {
+    write_file("storms.csv", "{usual.storms}flood,40,100,50,10\n")
+    expect run_program() == CommandResult {
       exit_code: 1,
       stderr: "designstorm: storms.csv: cell C3: expected a return period within the table's 2 to 10 years, but found \"100\"\n",
     }
@@ -107,17 +128,17 @@ test "one bad storm stops them all" with scenarios {
 }
 
 test "a cell's control characters don't reach the terminal" with scenarios {
-  with_inputs(() => {
+  with_inputs(usual, () => {
     write_file("areas.csv", "name,east_m,north_m\na,\"\u{1b}[8m\n1\",0\n")
-    stderr = run_command(command).stderr
+    stderr = run_program().stderr
     expect stderr.starts_with("designstorm: areas.csv: cell B2: expected meters")
     expect stderr.count("\n") == 1 and not stderr.contains("\u{1b}")
   })
 }
 
 test "the folder above the output has to exist" with scenarios {
-  with_inputs(() => {
-    expect run_command("{command}/new") == CommandResult {
+  with_inputs(usual, () => {
+    expect run_program(out: "rain/new") == CommandResult {
       exit_code: 3,
       stderr: "designstorm: can't write the output: rain/new: no such file or folder\n",
     }
@@ -125,9 +146,9 @@ test "the folder above the output has to exist" with scenarios {
 }
 
 test "a missing input exits with 2" with scenarios {
-  with_inputs(() => {
+  with_inputs(usual, () => {
     scenarios.remove_file("rainfall.csv")
-    expect run_command(command) == CommandResult {
+    expect run_program() == CommandResult {
       exit_code: 2,
       stderr: "designstorm: rainfall.csv: no such file or folder\n",
     }
@@ -135,16 +156,16 @@ test "a missing input exits with 2" with scenarios {
 }
 
 test "a wrong option exits with 2" with scenarios {
-  with_inputs(() => {
-    expect run_command("{command} {each("--out other", "--force")}").exit_code == 2
+  with_inputs(usual, () => {
+    expect run_program(each("--out other", "--force")).exit_code == 2
     expect read_file("rain/runs.csv") is none
   })
 }
 
 test "an unclosed quote is refused" with scenarios {
-  with_inputs(() => {
-    write_file("areas.csv", "{areas_csv}\"North,0,5\nSouth,0,-5\n")
-    expect run_command(command) == CommandResult {
+  with_inputs(usual, () => {
+    write_file("areas.csv", "{usual.areas}\"North,0,5\nSouth,0,-5\n")
+    expect run_program() == CommandResult {
       exit_code: 1,
       stderr: "designstorm: areas.csv: a quote isn't closed, on line 4\n",
     }
@@ -152,23 +173,23 @@ test "an unclosed quote is refused" with scenarios {
 }
 
 test "an earlier run's files are never overwritten" with scenarios {
-  with_inputs(() => {
-    expect run_command(command).exit_code == 0
+  with_inputs(usual, () => {
+    expect run_program().exit_code == 0
     write_file("rain/runs.csv", "my notes")
-    expect run_command(command) == out_taken("rain", "rain/rain")
+    expect run_program() == out_taken("rain", "rain/rain")
     expect read_file("rain/runs.csv") == "my notes"
   })
 }
 
 test "an input can't be the output" with scenarios {
-  with_inputs(() => {
-    expect run_command(command.replace("--out rain", "--out areas.csv")).exit_code == 3
-    expect read_file("areas.csv") == areas_csv
+  with_inputs(usual, () => {
+    expect run_program(out: "areas.csv").exit_code == 3
+    expect read_file("areas.csv") == usual.areas
   })
 }
 
 test "whatever fails, there's a whole set of files or none" with scenarios {
-  with_inputs(() => scenarios.check_all_or_nothing(command))
+  with_inputs(usual, () => scenarios.check_all_or_nothing(command()))
 }
 
 // Everything in the working folder, hidden or not.
@@ -188,9 +209,9 @@ fn files_in(folder: Str) -> Map<Text, List<u8>> {
 }
 
 test "Ctrl-C leaves no unfinished series behind" with scenarios {
-  with_inputs(() => {
+  with_inputs(usual, () => {
     before = names_on_disk()
-    process = scenarios.start_command(command)
+    process = scenarios.start_command(command())
     scenarios.wait(30ms)
     process.signal(:int)
     expect process.wait_for_exit(1m) == 130
@@ -213,16 +234,16 @@ test "a run that's asked to stop at any moment leaves a whole set of files, or n
   }
 
   // SWMM's files make a run almost twice as long.
-  (line, file_count, wait) = if has_swmm {
-    ("{command} --swmm 2027-06-01T08:00", 11, 2 * after)
+  (options, file_count, wait) = if has_swmm {
+    ("--swmm 2027-06-01T08:00", 11, 2 * after)
   } else {
-    (Text(command), 6, after)
+    ("", 6, after)
   }
 
-  with_inputs(() => {
-    expect run_command(line.replace("--out rain", "--out whole")).exit_code == 0
+  with_inputs(usual, () => {
+    expect run_program(options, out: "whole").exit_code == 0
     before = names_on_disk()
-    process = scenarios.start_command(line)
+    process = scenarios.start_command(command(options))
     scenarios.wait(Duration.from_ms(wait))
     process.signal(signal)
     exit_code = process.wait_for_exit(1m)
@@ -239,9 +260,11 @@ test "a run that's asked to stop at any moment leaves a whole set of files, or n
 }
 
 test "two runs into one folder don't mix their files" with scenarios {
-  with_inputs(() => {
-    write_file("other.csv", storms_csv.replace("40,10", "30,2"))
-    scenarios.check_concurrent(command, command.replace("storms.csv", "other.csv"), busy: ["busy"])
+  with_inputs(usual, () => {
+    write_file("other.csv", usual.storms.replace("40,10", "30,2"))
+    scenarios.check_concurrent(command(), command().replace("storms.csv", "other.csv"), busy: [
+      "busy",
+    ])
   })
 }
 
@@ -268,13 +291,13 @@ test "whatever the storm, its files keep the rules" (
 ) with scenarios {
   minutes = step * wanted_count.clamp(10.ceil_div(step), 40 / step)  // This keeps it in the table.
   years = units.TwoPlaces.units(rarity)
-  with_inputs(() => {
+  with_inputs(usual, () => {
     write_file("areas.csv", "name,east_m,north_m\na,0,0\nb,{east},777\n")
     write_file(
       "storms.csv",
       "{storms_header}\ns,{minutes},{years},{peak},{step},{output_step},270,3.6\n",
     )
-    expect run_command(command).exit_code == 0
+    expect run_program().exit_code == 0
 
     runs = (read_file("rain/runs.csv") else panic("the run list is missing")).lines()
       .map(line => Text(line))
@@ -362,11 +385,11 @@ test "each storm's series in each area, the run list and the summary are the sam
     }
   }
 
-  with_inputs(() => {
+  with_inputs(usual, () => {
     write_file("rainfall.csv", samples.city_csv)
     write_file("areas.csv", areas_text)
     write_file("storms.csv", storms_text)
-    outcome = run_command(command)
+    outcome = run_program()
     if places.any(place => place != places[0])
         and places.all(a => places.all(b => a.0 - b.0 < 5 and a.1 - b.1 < 5)) {
       expect outcome == degrees_refused
@@ -380,9 +403,9 @@ test "each storm's series in each area, the run list and the summary are the sam
 }
 
 table Input | path: Str      | text: Str {
-  rainfall  | "rainfall.csv" | rainfall_csv
-  areas     | "areas.csv"    | areas_csv
-  storms    | "storms.csv"   | storms_csv
+  rainfall  | "rainfall.csv" | usual.rainfall
+  areas     | "areas.csv"    | usual.areas
+  storms    | "storms.csv"   | usual.storms
 }
 
 // Changes one byte of an input, or cuts the input off there.
@@ -394,9 +417,9 @@ test "a damaged input is used or refused, and never causes a crash" (
   var bytes = copy input.text.bytes
   at = Int(position) % bytes.size
   if new_byte is some(byte) { bytes[at] = byte } else { bytes.truncate(at) }
-  with_inputs(() => {
+  with_inputs(usual, () => {
     write_file(input.path, bytes)
-    outcome = run_command(command)
+    outcome = run_program()
     has_output = read_file("rain/runs.csv") is not none
     expect outcome.exit_code == if bytes.utf8() is none { 2 } else if has_output { 0 } else { 1 }
     expect outcome.stderr.is_empty() == has_output
@@ -421,14 +444,14 @@ test "a row with a stray comma anywhere is refused, however many blank cells fol
   blanks = ",".repeat(padding)
   (header, row) = ("{input.header}{blanks}", "{input.row}{blanks}")
   at = Int(position) % (row.size + 1)
-  with_inputs(() => {
+  with_inputs(usual, () => {
     write_file(input.path, "{header}\n{row[..at]},{row[at..].trim_prefix(".")}\n")
-    outcome = run_command(command)
+    outcome = run_program()
     expect outcome.exit_code == 1 and outcome.stderr.starts_with("designstorm: {input.path}: cell ")
     expect read_file("rain/runs.csv") is none
 
     write_file(input.path, "{header}\n{row}\n")
-    expect run_command(command).exit_code == 0
+    expect run_program().exit_code == 0
   })
 }
 
@@ -437,12 +460,12 @@ fn longest_dry_spell(depths: [Int]) -> Int? {
 }
 
 test "a long storm in short steps has light rain out to its ends" with scenarios {
-  with_inputs(() => {
+  with_inputs(usual, () => {
     write_file("rainfall.csv", "minutes,2\n5,7.1\n60,21.3\n1440,49.2\n4320,65\n14400,95\n")
     write_file("areas.csv", "name,east_m,north_m\nBasin,0,0\n")
     write_file("storms.csv", "{storms_header}\nthree-day,4320,2,50,1,,,\nten-day,14400,2,50,1,,,\n")
     note = no_row_note(5, 1)
-    expect run_command(command) == CommandResult {
+    expect run_program() == CommandResult {
       stdout: "three-day: 65.00 mm in 4320 min\n{note}\nten-day: 95.00 mm in 14400 min\n{note}\nWrote 2 series to rain\n",
     }
 
@@ -467,7 +490,7 @@ fn run_rows(area_rows: Str, storm_rows: Str) -> CommandResult {
   write_file("rainfall.csv", steep_rainfall_csv)
   write_file("areas.csv", "name,east_m,north_m\n{area_rows}\n")
   write_file("storms.csv", "{storms_header}\n{storm_rows}\n")
-  run_command(command)
+  run_program()
 }
 
 const degrees_refused = CommandResult {
@@ -476,28 +499,28 @@ const degrees_refused = CommandResult {
 }
 
 test "a moving storm over longitude and latitude is refused" with scenarios {
-  with_inputs(() => {
+  with_inputs(usual, () => {
     expect run_rows(degrees, "{still_row}\n{moving_row}") == degrees_refused
     expect read_file("rain/runs.csv") is none
   })
 }
 
 test "a storm that doesn't move may have any positions" with scenarios {
-  with_inputs(() => {
+  with_inputs(usual, () => {
     expect run_rows(degrees, still_row)
       == CommandResult { stdout: "still: 19.00 mm in 15 min\nWrote 2 series to rain\n" }
   })
 }
 
 test "a storm may move over areas that are at one point, or 5 meters apart" with scenarios {
-  with_inputs(() => {
+  with_inputs(usual, () => {
     expect run_rows("Roof,12,55\nYard,12,{each(55, 60)}", moving_row)
       == CommandResult { stdout: "moving: 19.00 mm in 15 min\nWrote 2 series to rain\n" }
   })
 }
 
 test "a mistake in the storms is reported before longitude and latitude are" with scenarios {
-  with_inputs(() => {
+  with_inputs(usual, () => {
     outcome = run_rows(degrees, "{moving_row}\nuneven,15,10,50,4,,,")
     expect outcome.exit_code == 1 and outcome.stderr.count("\n") == 1
     expect outcome.stderr.starts_with("designstorm: storms.csv: cell E3: ")
@@ -534,7 +557,7 @@ test "a run is refused just when a storm moves over areas that differ, and by le
     storm_rows.add("s{at}{if is_moving { moving_row } else { still_row }}\n")
   }
 
-  with_inputs(() => {
+  with_inputs(usual, () => {
     outcome = run_rows(area_rows, storm_rows)
     if moves.has(true) and spans != [0, 0] and spans.all(span => span < 50_000) {
       expect outcome == degrees_refused and read_file("rain/runs.csv") is none
@@ -546,7 +569,7 @@ test "a run is refused just when a storm moves over areas that differ, and by le
 
 test "a peak that a delay splits gets a note, and one that a short step keeps doesn't"
     with scenarios {
-  with_inputs(() => {
+  with_inputs(usual, () => {
     outcome = run_rows(
       "West,0,0\nMiddle,1500,0\nEast,3000,0",
       "split,15,10,50,5,,270,36\nkept,15,10,50,5,2,270,36",
@@ -564,7 +587,7 @@ test "a peak that a delay splits gets a note, and one that a short step keeps do
 }
 
 test "a peak of exactly 95% gets no note, and one just under it does" with scenarios {
-  with_inputs(() => {
+  with_inputs(usual, () => {
     outcome =
       run_rows("Dock,0,0\nHill,2700,2690", "edge,15,2,50,5,,270,36\nunder,15,2,50,5,,180,36")
     expect (read_file("rain/runs.csv") else "").contains(",68.40,series/edge/Hill.csv")
@@ -582,7 +605,7 @@ test "a peak of exactly 95% gets no note, and one just under it does" with scena
 
 test "a coarse output step gets a note, which names the first of the areas that tie"
     with scenarios {
-  with_inputs(() => {
+  with_inputs(usual, () => {
     expect run_rows("Zoo,3000,0\nAbbey,0,0", "coarse,15,10,50,5,15,,") == CommandResult {
       stdout: """
         coarse: 19.00 mm in 15 min
@@ -602,11 +625,11 @@ fn run_with(options: Str, area_rows: Str, storm_rows: Str) -> CommandResult {
   write_file("rainfall.csv", day_rainfall_csv)
   write_file("areas.csv", "name,east_m,north_m\n{area_rows}\n")
   write_file("storms.csv", "{storms_header}\n{storm_rows}\n")
-  run_command("{command} {options}".trim())
+  run_program(options)
 }
 
 test "a storm's run lasts to the end of its series, and then a day" with scenarios {
-  with_inputs(() => {
+  with_inputs(usual, () => {
     expect run_with("--swmm 2027-06-01T08:00", two_areas, squall_row) == CommandResult {
       stdout: """
         squall: 19.00 mm in 15 min
@@ -621,7 +644,7 @@ test "a storm's run lasts to the end of its series, and then a day" with scenari
 
 test "storms with different steps share one, and each run is as long as it is alone"
     with scenarios {
-  with_inputs(() => {
+  with_inputs(usual, () => {
     storm_rows = "coarse,15,10,50,5,6,,\nhour,60,2,50,10,,270,18\nall day,1440,10,50,1440,,,"
     expect run_with("--swmm 2028-02-27T23:50", two_areas, storm_rows) == CommandResult {
       stdout: """
@@ -650,7 +673,7 @@ test "storms with different steps share one, and each run is as long as it is al
 
 test "a storm may begin just as the last run ends, and otherwise waits for the start's time of day"
     with scenarios {
-  with_inputs(() => {
+  with_inputs(usual, () => {
     storm_rows = "still,60,10,50,15,,,\nmoving,60,10,50,5,,90,36\nlast,60,2,50,10,,,"
     expect run_with("--swmm 2027-12-30T08:00 --dry-hours 23", two_areas, storm_rows)
       == CommandResult {
@@ -671,7 +694,7 @@ test "a storm may begin just as the last run ends, and otherwise waits for the s
 
 test "a run with no dry hours may end at midnight, in a century that has no leap day"
     with scenarios {
-  with_inputs(() => {
+  with_inputs(usual, () => {
     storm_rows = "a,60,2,50,60,,,\nb,1440,2,50,90,,,"
     expect run_with("--swmm 2100-02-28T23:00 --dry-hours 0", two_areas, storm_rows)
       == CommandResult {
@@ -689,7 +712,7 @@ test "a run with no dry hours may end at midnight, in a century that has no leap
 }
 
 test "a start that isn't a real time exits with 2" with scenarios {
-  with_inputs(() => {
+  with_inputs(usual, () => {
     start = each("2027-02-29T08:00", "1899-12-31T23:59", "2027-06-01T08:00:00")
     outcome = run_with("--swmm {start}", two_areas, squall_row)
     expect outcome.exit_code == 2 and outcome.stdout == "" and outcome.stderr.contains("--swmm")
@@ -698,7 +721,7 @@ test "a start that isn't a real time exits with 2" with scenarios {
 }
 
 test "the dry hours are a whole number up to a year's, and need --swmm" with scenarios {
-  with_inputs(() => {
+  with_inputs(usual, () => {
     start = "--swmm 2027-06-01T08:00"
     options = each("--dry-hours 24", "{start} --dry-hours {each("-1", "8761", "1.5", "day")}")
     outcome = run_with(options, two_areas, squall_row)
@@ -716,7 +739,7 @@ const too_late = CommandResult {
 }
 
 test "a simulation has to end by the last minute of 9999" with scenarios {
-  with_inputs(() => {
+  with_inputs(usual, () => {
     expect run_with("--swmm 9999-12-30T08:00", two_areas, "{squall_row}\nsecond,15,2,50,5,,,")
       == too_late
     expect run_with("--swmm 9999-12-30T23:40", two_areas, squall_row) == too_late
@@ -727,14 +750,14 @@ test "a simulation has to end by the last minute of 9999" with scenarios {
 }
 
 test "longitude and latitude are reported before an end after 9999 is" with scenarios {
-  with_inputs(() => {
+  with_inputs(usual, () => {
     expect run_with("--swmm 9999-12-31T08:00", degrees, moving_row) == degrees_refused
   })
 }
 
 test "each storm has the lines to paste into a model, and so do all of them together"
     with scenarios {
-  with_inputs(() => {
+  with_inputs(usual, () => {
     storm_rows = "all day,1440,10,50,1440,,,\n{squall_row}"
     expect run_with("--swmm 2027-06-01T08:00", two_areas, storm_rows).exit_code == 0
     expect read_file("rain/swmm/squall.inp") == """
@@ -772,7 +795,7 @@ test "each storm has the lines to paste into a model, and so do all of them toge
 }
 
 test "areas that would share a gage are refused, but only with --swmm" with scenarios {
-  with_inputs(() => {
+  with_inputs(usual, () => {
     area_rows = "Old Town,0,0\nWest,1500,0\nold_town,3000,0"
     expect run_with("--swmm 2027-06-01T08:00", area_rows, still_row) == CommandResult {
       exit_code: 1,
@@ -785,7 +808,7 @@ test "areas that would share a gage are refused, but only with --swmm" with scen
 }
 
 test "a rain file has each step with rain, area by area and then by time" with scenarios {
-  with_inputs(() => {
+  with_inputs(usual, () => {
     storm_rows = "{squall_row}\nblock,10,2,50,10,,,"
     expect run_with("--swmm 2027-12-31T23:50", two_areas, storm_rows).exit_code == 0
     expect read_file("rain/swmm/block.dat")
@@ -808,9 +831,9 @@ test "a rain file has each step with rain, area by area and then by time" with s
 
 test "--swmm adds its files, even the joint ones for a single storm, and changes no other"
     with scenarios {
-  with_inputs(() => {
-    expect run_command(command.replace("--out rain", "--out plain")).exit_code == 0
-    expect run_command("{command} --swmm 2027-06-01T08:00").exit_code == 0
+  with_inputs(usual, () => {
+    expect run_program(out: "plain").exit_code == 0
+    expect run_program("--swmm 2027-06-01T08:00").exit_code == 0
     var files = files_in("rain")
     for name in ["squall.dat", "squall.inp", "_all.dat", "_all.inp", "_all.csv"] {
       expect files.swap_remove("swmm/{name}") is not none
@@ -821,7 +844,7 @@ test "--swmm adds its files, even the joint ones for a single storm, and changes
 }
 
 test "whatever fails, SWMM's files are part of the whole set or none" with scenarios {
-  with_inputs(() => scenarios.check_all_or_nothing("{command} --swmm 2027-06-01T08:00"))
+  with_inputs(usual, () => scenarios.check_all_or_nothing(command("--swmm 2027-06-01T08:00")))
 }
 
 type Year = Int where 1900 <= it <= 9990
@@ -883,14 +906,14 @@ test "SWMM's rain and times are the same as a model's" (
   var joint_step = steps[0]
   while steps.any(step => step % joint_step != 0) { joint_step -= 1 }
 
-  with_inputs(() => {
+  with_inputs(usual, () => {
     write_file("rainfall.csv", samples.city_csv)
     write_file("areas.csv", "name,east_m,north_m\nz 1,{far.0},{far.1}\na b c,1500,-5\n")
     write_file("storms.csv", wanted_csv(wanted, [joint_step; 3]))
-    expect run_command(command.replace("--out rain", "--out cut")).exit_code == 0
+    expect run_program(out: "cut").exit_code == 0
     write_file("storms.csv", wanted_csv(wanted, steps))
     start_text = counted_text(year, start).replace(" ", "T")
-    outcome = run_command("{command} --swmm {start_text} --dry-hours {dry_hours}")
+    outcome = run_program("--swmm {start_text} --dry-hours {dry_hours}")
     expect outcome.stdout.ends_with("SWMM step for all storms: {joint_step} min\n")
 
     var joint: List<Text> = ["", ""], times = "storm,start,end\n", begin: Int = start
@@ -922,7 +945,7 @@ const two_bands_line = "Uplift: 40% up to 60 min, 20% up to 1440 min\n"
 
 test "an uplift raises each row by its band, and is recorded in the summary and the folder"
     with scenarios {
-  with_inputs(() => {
+  with_inputs(usual, () => {
     storm_rows = "squall,15,10,50,5,,,\nhour,60,2,50,5,,,\nday,1440,10,50,60,,,"
     expect run_with(two_bands, two_areas, storm_rows) == CommandResult {
       stdout: """
@@ -940,7 +963,7 @@ test "an uplift raises each row by its band, and is recorded in the summary and 
 }
 
 test "a storm between rows is interpolated from the raised depths" with scenarios {
-  with_inputs(() => {
+  with_inputs(usual, () => {
     expect run_with(two_bands, two_areas, "between,360,5,50,10,,,\nhalf hour,30,10,50,5,,,")
       == CommandResult {
         stdout: "{two_bands_line}between: 55.05 mm in 360 min\nhalf hour: 34.52 mm in 30 min\nWrote 4 series to rain\n",
@@ -949,14 +972,14 @@ test "a storm between rows is interpolated from the raised depths" with scenario
 }
 
 test "raised halves go up, and the summary has even the bands that cover no row" with scenarios {
-  with_inputs(() => {
+  with_inputs(usual, () => {
     write_file("rainfall.csv", "minutes,10,2\n120,61.05,40\n10,16.05,10.01\n30,30.1,20.03\n")
     write_file("areas.csv", "name,east_m,north_m\n{two_areas}\n")
     write_file(
       "storms.csv",
       "{storms_header}\na,10,2,50,5,,,\nb,10,10,50,5,,,\nc,30,2,50,5,,,\nd,30,10,50,5,,,\ne,120,10,50,5,,,\n",
     )
-    expect run_command("{command} --uplift 5:200,29:50,119:15,527040:0") == CommandResult {
+    expect run_program("--uplift 5:200,29:50,119:15,527040:0") == CommandResult {
       stdout: """
         Uplift: 200% up to 5 min, 50% up to 29 min, 15% up to 119 min, 0% up to 527040 min
         a: 15.02 mm in 10 min
@@ -977,7 +1000,7 @@ test "raised halves go up, and the summary has even the bands that cover no row"
 }
 
 test "an uplift goes with --swmm, and with the note about a lowered peak" with scenarios {
-  with_inputs(() => {
+  with_inputs(usual, () => {
     storm_rows = "coarse,15,10,50,5,6,,\nmoving,60,2,50,10,,270,18"
     expect run_with("--uplift 1440:25 --swmm 2027-06-01T08:00", two_areas, storm_rows)
       == CommandResult {
@@ -997,7 +1020,7 @@ test "an uplift goes with --swmm, and with the note about a lowered peak" with s
 }
 
 test "a row beyond the last band is refused, even if no storm needs it" with scenarios {
-  with_inputs(() => {
+  with_inputs(usual, () => {
     expect run_with("--uplift 60:40,1439:20", two_areas, "squall,15,10,50,5,,,") == CommandResult {
       exit_code: 1,
       stderr: "designstorm: rainfall.csv: cell A6: 1440 minutes is longer than the uplift's last band\n",
@@ -1008,11 +1031,11 @@ test "a row beyond the last band is refused, even if no storm needs it" with sce
 }
 
 test "a depth that's raised too far is refused, even if no storm needs it" with scenarios {
-  with_inputs(() => {
+  with_inputs(usual, () => {
     write_file("rainfall.csv", "minutes,2,10\n10,10,16\n20,14,90000\n")
     write_file("areas.csv", "name,east_m,north_m\n{two_areas}\n")
     write_file("storms.csv", "{storms_header}\nburst,10,2,50,5,,,\n")
-    expect run_command("{command} --uplift 20:20") == CommandResult {
+    expect run_program("--uplift 20:20") == CommandResult {
       exit_code: 1,
       stderr: "designstorm: rainfall.csv: an uplift of 20% raises cell C3 (20 min, 10-year: 90000.00 mm) above 100000 mm\n",
     }
@@ -1022,8 +1045,8 @@ test "a depth that's raised too far is refused, even if no storm needs it" with 
 }
 
 test "an uplift that leaves a longer storm with less rain is refused" with scenarios {
-  with_inputs(() => {
-    expect run_command("{command} --uplift 30:8,40:0") == CommandResult {
+  with_inputs(usual, () => {
+    expect run_program("--uplift 30:8,40:0") == CommandResult {
       exit_code: 1,
       stderr: "designstorm: rainfall.csv: after the uplift, a longer storm brings less rain: cell B5 (40 min, 2-year: 17.00 mm) is below cell B4 (30 min, 2-year: 17.28 mm)\n",
     }
@@ -1033,7 +1056,7 @@ test "an uplift that leaves a longer storm with less rain is refused" with scena
 }
 
 test "a wrong uplift exits with 2" with scenarios {
-  with_inputs(() => {
+  with_inputs(usual, () => {
     bands = each("1440:20,60:40", "1440:201", "-5:10", "", "1440:20 --uplift 1440:30")
     outcome = run_with("--uplift {bands}", two_areas, "squall,15,10,50,5,,,")
     expect outcome.exit_code == 2 and outcome.stdout == "" and outcome.stderr.contains("--uplift")
@@ -1042,10 +1065,10 @@ test "a wrong uplift exits with 2" with scenarios {
 }
 
 test "an uplift of 0% changes no file, and only adds its own" with scenarios {
-  with_inputs(() => {
-    line = "{command} --swmm 2027-06-01T08:00"
-    plain = run_command(line.replace("--out rain", "--out plain")).stdout.replace("plain", "rain")
-    expect run_command("{line} --uplift 15:0,40:0")
+  with_inputs(usual, () => {
+    options = "--swmm 2027-06-01T08:00"
+    plain = run_program(options, out: "plain").stdout.replace("plain", "rain")
+    expect run_program("{options} --uplift 15:0,40:0")
       == CommandResult { stdout: "Uplift: 0% up to 15 min, 0% up to 40 min\n{plain}" }
 
     var files = files_in("rain")
@@ -1055,7 +1078,7 @@ test "an uplift of 0% changes no file, and only adds its own" with scenarios {
 }
 
 test "whatever fails, uplift.txt is part of the whole set or none" with scenarios {
-  with_inputs(() => scenarios.check_all_or_nothing("{command} --uplift 40:20"))
+  with_inputs(usual, () => scenarios.check_all_or_nothing(command("--uplift 40:20")))
 }
 
 // A band ends a minute before one of the city's rows, at it, or a minute after it.
@@ -1092,15 +1115,15 @@ test "an uplift gives the same files, summary or refusal as a table that's retyp
     bands.insert(0, (row_minutes + nudge, max(bands[0].1 + lead, 0)))
   }
 
-  option = bands.map(band => "{band.0}:{band.1}").join(",")
+  uplift = bands.map(band => "{band.0}:{band.1}").join(",")
   heading = "Uplift: {bands.map(band => "{band.1}% up to {band.0} min").join(", ")}\n"
-  line = "{command} --swmm 2027-06-01T08:00"
-  with_inputs(() => {
+  options = "--swmm 2027-06-01T08:00"
+  with_inputs(usual, () => {
     write_file("storms.csv", wanted_csv(wanted, wanted.map(storm => Int(storm.output_step))))
     write_file("rainfall.csv", retyped_city(bands))
-    retyped = run_command(line.replace("--out rain", "--out retyped"))
+    retyped = run_program(options, out: "retyped")
     write_file("rainfall.csv", samples.city_csv)
-    outcome = run_command("{line} --uplift {option}")
+    outcome = run_program("{options} --uplift {uplift}")
 
     var files = files_in("retyped")
     if retyped.exit_code == 0 {
@@ -1120,14 +1143,14 @@ const hourly_rainfall_csv = "minutes,2,10\n1440,48,72\n60,18,30\n120,24,39\n"
 
 test "a storm that's built in steps shorter than any row gets a note, whatever its output step"
     with scenarios {
-  with_inputs(() => {
+  with_inputs(usual, () => {
     write_file("rainfall.csv", hourly_rainfall_csv)
     write_file("areas.csv", "name,east_m,north_m\n{two_areas}\n")
     write_file(
       "storms.csv",
       "{storms_header}\nfine,120,10,50,5,,,\nhourly,120,10,50,60,,,\nrecut,120,10,50,60,5,,\nregrouped,60,2,50,30,60,,\n",
     )
-    expect run_command(command) == CommandResult {
+    expect run_program() == CommandResult {
       stdout: """
         fine: 39.00 mm in 120 min
           note: the table has no row under 60 min, so the peak in 5 min steps may be too low
@@ -1143,11 +1166,11 @@ test "a storm that's built in steps shorter than any row gets a note, whatever i
 }
 
 test "the note about the table's rows comes before a storm's other lines" with scenarios {
-  with_inputs(() => {
+  with_inputs(usual, () => {
     write_file("rainfall.csv", hourly_rainfall_csv)
     write_file("areas.csv", "name,east_m,north_m\n{two_areas}\n")
     write_file("storms.csv", "{storms_header}\ncoarse,60,10,50,10,120,,\n")
-    expect run_command("{command} --uplift 1440:20 --swmm 2027-06-01T08:00") == CommandResult {
+    expect run_program("--uplift 1440:20 --swmm 2027-06-01T08:00") == CommandResult {
       stdout: """
         Uplift: 20% up to 1440 min
         coarse: 36.00 mm in 60 min
@@ -1181,10 +1204,10 @@ test "a storm gets the note about the table's rows just when every row is longer
     }
   }
 
-  with_inputs(() => {
+  with_inputs(usual, () => {
     write_file("rainfall.csv", "minutes,2\n{durations.map(each => "{each},{each}\n").join("")}")
     write_file("storms.csv", storms_text)
-    summary = run_command(command).stdout
+    summary = run_program().stdout
     lines = summary.lines().filter(line => not line.starts_with(lowered))
     expect lines.join("\n") == "{expected.join("\n")}\nWrote 6 series to rain"
   })
@@ -1198,35 +1221,35 @@ fn ditto_refused(path: Str, address: Str) -> CommandResult {
 }
 
 test "ditto marks among the areas are refused" with scenarios {
-  with_inputs(() => {
+  with_inputs(usual, () => {
     write_file("rainfall.csv", day_rainfall_csv)
     write_file("areas.csv", "name,soil,east_m,north_m\nL,clay,0,0\nM,\",1000,0\nN,\",9000,0\n")
     write_file("storms.csv", "{storms_header}\ns,60,10,35,5,,270,36\n")
-    expect run_command(command) == ditto_refused("areas.csv", "B3")
+    expect run_program() == ditto_refused("areas.csv", "B3")
     expect files_in("rain").is_empty()
   })
 }
 
 test "ditto marks at the ends of the storms' lines are refused" with scenarios {
-  with_inputs(() => {
+  with_inputs(usual, () => {
     write_file("rainfall.csv", day_rainfall_csv)
     write_file(
       "storms.csv",
       "{storms_header},source\na,60,2,35,5,,,,city\r\nb,60,5,35,5,,,,\"\r\nc,60,10,35,5,,,,\"\r\n",
     )
-    expect run_command(command) == ditto_refused("storms.csv", "I3")
+    expect run_program() == ditto_refused("storms.csv", "I3")
   })
 }
 
 test "other quoted cells may hold commas, line breaks and quotes" with scenarios {
-  with_inputs(() => {
+  with_inputs(usual, () => {
     write_file("rainfall.csv", day_rainfall_csv)
     write_file(
       "areas.csv",
       "name,soil,east_m,north_m\nL,\"clay, wet\nand deep\",0,0\nM,\"\"\"\",1000,0\nN,\"\",2000,0\nO,\"6\"\", then sand,\",3000,0\nP,\"peat\n\",4000,0\n",
     )
     write_file("storms.csv", "{storms_header}\ns,15,10,50,5,,,\n")
-    expect run_command(command)
+    expect run_program()
       == CommandResult { stdout: "s: 19.00 mm in 15 min\nWrote 5 series to rain\n" }
   })
 }
@@ -1263,12 +1286,12 @@ test "lone quote marks down any column of any input are refused, and the first i
   has_crlf: Bool,
 ) with scenarios {
   column = Int(position) % (input.text.lines()[0].count(",") + 1)
-  with_inputs(() => {
+  with_inputs(usual, () => {
     write_file(
       input.path,
       with_marks(input.text, column, marks, if has_crlf { "\r\n" } else { "\n" }),
     )
-    outcome = run_command(command)
+    outcome = run_program()
     first = marks.find_where(mark => mark is not none) else {
       expect outcome.exit_code == 0
       return
@@ -1291,7 +1314,7 @@ test "lone quote marks down any column of any input are refused, and the first i
 }
 
 test "a peak that's given as a ratio is refused" with scenarios {
-  with_inputs(() => {
+  with_inputs(usual, () => {
     ratio = each("0.35", "0.99", "0.01", "0.375")
     expect run_with("", two_areas, "p,60,10,35,5,,,\nr,60,10,{ratio},5,,,") == CommandResult {
       exit_code: 1,
@@ -1303,7 +1326,7 @@ test "a peak that's given as a ratio is refused" with scenarios {
 }
 
 test "peaks of exactly 0 and 1 are percents" with scenarios {
-  with_inputs(() => {
+  with_inputs(usual, () => {
     area_rows = "Mill Creek Subcatchment 1,0,0\nMill Creek Subcatchment 2,3000,0"
     storm_rows = "first,60,10,0,5,,,\nzero,60,10,0.00,5,,,\none,60,10,1,5,,,"
     expect run_with("", area_rows, storm_rows) == CommandResult {
@@ -1313,7 +1336,7 @@ test "peaks of exactly 0 and 1 are percents" with scenarios {
 }
 
 test "a chart shows its area's whole name, however long the storm's is" with scenarios {
-  with_inputs(() => {
+  with_inputs(usual, () => {
     names = [1, 2, 3, 4].map(number => "Mill Creek Subcatchment {number}")
     storm = "s".repeat(60)
     area_rows = names.map(name => "{name},0,0").join("\n")
@@ -1344,11 +1367,10 @@ fn make_team_folder(owner: Int) {
 }
 
 test "a colleague's empty folder is refused for its owner, and one inside it works" with scenarios {
-  with_inputs(() => {
+  with_inputs(usual, () => {
     make_team_folder(1234)
-    expect run_command(command.replace("--out rain", "--out team"))
-      == out_taken("team", "team/rain")
-    expect run_command(command.replace("--out rain", "--out team/rain")).exit_code == 0
+    expect run_program(out: "team") == out_taken("team", "team/rain")
+    expect run_program(out: "team/rain").exit_code == 0
   })
 }
 
@@ -1364,14 +1386,14 @@ test "whatever is at --out is used or left alone, just as the message says, and 
     :file => "file"
   }
 
-  with_inputs(() => {
+  with_inputs(usual, () => {
     make_team_folder(if is_mine { 0 } else { 1234 })
     if not is_empty { write_file("team/notes", "theirs") }
     write_file("file", "mine")
     scenarios.main_host().run_function(() => file_details.make_symlink("team", "link"))
     before = (names_on_disk(), files_in("team"), team_owner())
 
-    outcome = run_command(command.replace("--out rain", "--out {name}{slash}"))
+    outcome = run_program(out: "{name}{slash}")
     if occupant is :folder and is_mine and is_empty {
       expect outcome.exit_code == 0
       return
@@ -1380,9 +1402,7 @@ test "whatever is at --out is used or left alone, just as the message says, and 
     expect outcome == out_taken("{name}{slash}", "{name}/rain")
     expect (names_on_disk(), files_in("team"), team_owner()) == before
     expect read_file("file") == "mine"
-    if occupant is not :file {
-      expect run_command(command.replace("--out rain", "--out {name}/rain")).exit_code == 0
-    }
+    if occupant is not :file { expect run_program(out: "{name}/rain").exit_code == 0 }
   })
 }
 
