@@ -17,6 +17,15 @@ pub fn Inputs.new(table: Str, area_rows: Str, storm_rows: Str) -> Inputs {
 }
 
 pub const short_table = "minutes,2,10\n10,10,16\n20,14,22\n30,16,25\n40,17,27\n"
+pub const steep_table = "minutes,2,10\n5,6,10\n10,9,16\n15,11,19\n60,20,32\n"
+pub const day_table = "{steep_table}1440,48,72\n"
+
+pub const two_areas = "West,0,0\nOld Town,3000,0"
+pub const areas_in_degrees = "West,12.4512,55.6761\nEast,12.6203,55.7012"
+
+pub const still_row = "still,15,10,50,5,,,"
+pub const moving_row = "moving,15,10,50,5,,270,36"
+pub const squall_row = "squall,15,10,50,5,,270,36"
 
 // One storm crosses two areas.
 pub const usual = Inputs(short_table, "West,0,0\nEast End,9000,0", "squall,40,10,50,10,,270,36")
@@ -90,8 +99,7 @@ test "each series has a chart" with scenarios {
 }
 
 test "a storm's overview lists the areas as it reaches them" with scenarios {
-  with_inputs(usual, () => {
-    write_file("storms.csv", usual.storms.replace("270", "90"))
+  with_inputs(Inputs { ..usual, storms: usual.storms.replace("270", "90") }, () => {
     expect run_program().exit_code == 0
     chart = read_file("rain/charts/squall/_overview.svg") else panic("the chart is missing")
     expect chart.contains("moving from 90° at 36 km/h")
@@ -104,8 +112,7 @@ test "a storm's overview lists the areas as it reaches them" with scenarios {
 }
 
 test "a table with less rain in a longer storm is refused, with the cells named" with scenarios {
-  with_inputs(usual, () => {
-    write_file("rainfall.csv", short_table.replace("17,27", "17,24"))
+  with_inputs(Inputs { ..usual, rainfall: short_table.replace("17,27", "17,24") }, () => {
     expect run_program() == CommandResult {
       exit_code: 1,
       stderr: "designstorm: rainfall.csv: a longer storm brings less rain: cell C5 (40 min, 10-year: 24.00 mm) is below cell C4 (30 min, 10-year: 25.00 mm)\n",
@@ -116,8 +123,7 @@ test "a table with less rain in a longer storm is refused, with the cells named"
 }
 
 test "one bad storm stops them all" with scenarios {
-  with_inputs(usual, () => {
-    write_file("storms.csv", "{usual.storms}flood,40,100,50,10\n")
+  with_inputs(Inputs { ..usual, storms: "{usual.storms}flood,40,100,50,10\n" }, () => {
     expect run_program() == CommandResult {
       exit_code: 1,
       stderr: "designstorm: storms.csv: cell C3: expected a return period within the table's 2 to 10 years, but found \"100\"\n",
@@ -128,8 +134,7 @@ test "one bad storm stops them all" with scenarios {
 }
 
 test "a cell's control characters don't reach the terminal" with scenarios {
-  with_inputs(usual, () => {
-    write_file("areas.csv", "name,east_m,north_m\na,\"\u{1b}[8m\n1\",0\n")
+  with_inputs(Inputs { ..usual, areas: areas_csv("a,\"\u{1b}[8m\n1\",0") }, () => {
     stderr = run_program().stderr
     expect stderr.starts_with("designstorm: areas.csv: cell B2: expected meters")
     expect stderr.count("\n") == 1 and not stderr.contains("\u{1b}")
@@ -163,8 +168,7 @@ test "a wrong option exits with 2" with scenarios {
 }
 
 test "an unclosed quote is refused" with scenarios {
-  with_inputs(usual, () => {
-    write_file("areas.csv", "{usual.areas}\"North,0,5\nSouth,0,-5\n")
+  with_inputs(Inputs { ..usual, areas: "{usual.areas}\"North,0,5\nSouth,0,-5\n" }, () => {
     expect run_program() == CommandResult {
       exit_code: 1,
       stderr: "designstorm: areas.csv: a quote isn't closed, on line 4\n",
@@ -262,9 +266,8 @@ test "a run that's asked to stop at any moment leaves a whole set of files, or n
 test "two runs into one folder don't mix their files" with scenarios {
   with_inputs(usual, () => {
     write_file("other.csv", usual.storms.replace("40,10", "30,2"))
-    scenarios.check_concurrent(command(), command().replace("storms.csv", "other.csv"), busy: [
-      "busy",
-    ])
+    other = command().replace("storms.csv", "other.csv")
+    scenarios.check_concurrent(command(), other, busy: ["busy"])
   })
 }
 
@@ -291,12 +294,8 @@ test "whatever the storm, its files keep the rules" (
 ) with scenarios {
   minutes = step * wanted_count.clamp(10.ceil_div(step), 40 / step)  // This keeps it in the table.
   years = units.TwoPlaces.units(rarity)
-  with_inputs(usual, () => {
-    write_file("areas.csv", "name,east_m,north_m\na,0,0\nb,{east},777\n")
-    write_file(
-      "storms.csv",
-      "{storms_header}\ns,{minutes},{years},{peak},{step},{output_step},270,3.6\n",
-    )
+  storm_row = "s,{minutes},{years},{peak},{step},{output_step},270,3.6"
+  with_inputs(Inputs(short_table, "a,0,0\nb,{east},777", storm_row), () => {
     expect run_program().exit_code == 0
 
     runs = (read_file("rain/runs.csv") else panic("the run list is missing")).lines()
@@ -385,10 +384,8 @@ test "each storm's series in each area, the run list and the summary are the sam
     }
   }
 
-  with_inputs(usual, () => {
-    write_file("rainfall.csv", samples.city_csv)
-    write_file("areas.csv", areas_text)
-    write_file("storms.csv", storms_text)
+  inputs = Inputs { rainfall: samples.city_csv, areas: areas_text, storms: storms_text }
+  with_inputs(inputs, () => {
     outcome = run_program()
     if places.any(place => place != places[0])
         and places.all(a => places.all(b => a.0 - b.0 < 5 and a.1 - b.1 < 5)) {
@@ -460,10 +457,9 @@ fn longest_dry_spell(depths: [Int]) -> Int? {
 }
 
 test "a long storm in short steps has light rain out to its ends" with scenarios {
-  with_inputs(usual, () => {
-    write_file("rainfall.csv", "minutes,2\n5,7.1\n60,21.3\n1440,49.2\n4320,65\n14400,95\n")
-    write_file("areas.csv", "name,east_m,north_m\nBasin,0,0\n")
-    write_file("storms.csv", "{storms_header}\nthree-day,4320,2,50,1,,,\nten-day,14400,2,50,1,,,\n")
+  storm_rows = "three-day,4320,2,50,1,,,\nten-day,14400,2,50,1,,,"
+  table = "minutes,2\n5,7.1\n60,21.3\n1440,49.2\n4320,65\n14400,95\n"
+  with_inputs(Inputs(table, "Basin,0,0", storm_rows), () => {
     note = no_row_note(5, 1)
     expect run_program() == CommandResult {
       stdout: "three-day: 65.00 mm in 4320 min\n{note}\nten-day: 95.00 mm in 14400 min\n{note}\nWrote 2 series to rain\n",
@@ -481,47 +477,36 @@ test "a long storm in short steps has light rain out to its ends" with scenarios
   })
 }
 
-const steep_rainfall_csv = "minutes,2,10\n5,6,10\n10,9,16\n15,11,19\n60,20,32\n"
-const degrees = "West,12.4512,55.6761\nEast,12.6203,55.7012"
-const still_row = "still,15,10,50,5,,,"
-const moving_row = "moving,15,10,50,5,,270,36"
-
-fn run_rows(area_rows: Str, storm_rows: Str) -> CommandResult {
-  write_file("rainfall.csv", steep_rainfall_csv)
-  write_file("areas.csv", "name,east_m,north_m\n{area_rows}\n")
-  write_file("storms.csv", "{storms_header}\n{storm_rows}\n")
-  run_program()
-}
-
 const degrees_refused = CommandResult {
   exit_code: 1,
   stderr: "designstorm: areas.csv: the positions look like longitude and latitude, since east_m and north_m each span less than 5. They have to be meters for a storm that moves\n",
 }
 
 test "a moving storm over longitude and latitude is refused" with scenarios {
-  with_inputs(usual, () => {
-    expect run_rows(degrees, "{still_row}\n{moving_row}") == degrees_refused
+  with_inputs(Inputs(steep_table, areas_in_degrees, "{still_row}\n{moving_row}"), () => {
+    expect run_program() == degrees_refused
     expect read_file("rain/runs.csv") is none
   })
 }
 
 test "a storm that doesn't move may have any positions" with scenarios {
-  with_inputs(usual, () => {
-    expect run_rows(degrees, still_row)
+  with_inputs(Inputs(steep_table, areas_in_degrees, still_row), () => {
+    expect run_program()
       == CommandResult { stdout: "still: 19.00 mm in 15 min\nWrote 2 series to rain\n" }
   })
 }
 
 test "a storm may move over areas that are at one point, or 5 meters apart" with scenarios {
-  with_inputs(usual, () => {
-    expect run_rows("Roof,12,55\nYard,12,{each(55, 60)}", moving_row)
+  with_inputs(Inputs(steep_table, "Roof,12,55\nYard,12,{each(55, 60)}", moving_row), () => {
+    expect run_program()
       == CommandResult { stdout: "moving: 19.00 mm in 15 min\nWrote 2 series to rain\n" }
   })
 }
 
 test "a mistake in the storms is reported before longitude and latitude are" with scenarios {
-  with_inputs(usual, () => {
-    outcome = run_rows(degrees, "{moving_row}\nuneven,15,10,50,4,,,")
+  inputs = Inputs(steep_table, areas_in_degrees, "{moving_row}\nuneven,15,10,50,4,,,")
+  with_inputs(inputs, () => {
+    outcome = run_program()
     expect outcome.exit_code == 1 and outcome.stderr.count("\n") == 1
     expect outcome.stderr.starts_with("designstorm: storms.csv: cell E3: ")
   })
@@ -557,8 +542,8 @@ test "a run is refused just when a storm moves over areas that differ, and by le
     storm_rows.add("s{at}{if is_moving { moving_row } else { still_row }}\n")
   }
 
-  with_inputs(usual, () => {
-    outcome = run_rows(area_rows, storm_rows)
+  with_inputs(Inputs(steep_table, area_rows, storm_rows), () => {
+    outcome = run_program()
     if moves.has(true) and spans != [0, 0] and spans.all(span => span < 50_000) {
       expect outcome == degrees_refused and read_file("rain/runs.csv") is none
     } else {
@@ -569,11 +554,13 @@ test "a run is refused just when a storm moves over areas that differ, and by le
 
 test "a peak that a delay splits gets a note, and one that a short step keeps doesn't"
     with scenarios {
-  with_inputs(usual, () => {
-    outcome = run_rows(
-      "West,0,0\nMiddle,1500,0\nEast,3000,0",
-      "split,15,10,50,5,,270,36\nkept,15,10,50,5,2,270,36",
-    )
+  inputs = Inputs(
+    steep_table,
+    "West,0,0\nMiddle,1500,0\nEast,3000,0",
+    "split,15,10,50,5,,270,36\nkept,15,10,50,5,2,270,36",
+  )
+  with_inputs(inputs, () => {
+    outcome = run_program()
     expect outcome == CommandResult {
       stdout: """
         split: 19.00 mm in 15 min
@@ -587,9 +574,13 @@ test "a peak that a delay splits gets a note, and one that a short step keeps do
 }
 
 test "a peak of exactly 95% gets no note, and one just under it does" with scenarios {
-  with_inputs(usual, () => {
-    outcome =
-      run_rows("Dock,0,0\nHill,2700,2690", "edge,15,2,50,5,,270,36\nunder,15,2,50,5,,180,36")
+  inputs = Inputs(
+    steep_table,
+    "Dock,0,0\nHill,2700,2690",
+    "edge,15,2,50,5,,270,36\nunder,15,2,50,5,,180,36",
+  )
+  with_inputs(inputs, () => {
+    outcome = run_program()
     expect (read_file("rain/runs.csv") else "").contains(",68.40,series/edge/Hill.csv")
     expect outcome == CommandResult {
       stdout: """
@@ -605,8 +596,8 @@ test "a peak of exactly 95% gets no note, and one just under it does" with scena
 
 test "a coarse output step gets a note, which names the first of the areas that tie"
     with scenarios {
-  with_inputs(usual, () => {
-    expect run_rows("Zoo,3000,0\nAbbey,0,0", "coarse,15,10,50,5,15,,") == CommandResult {
+  with_inputs(Inputs(steep_table, "Zoo,3000,0\nAbbey,0,0", "coarse,15,10,50,5,15,,"), () => {
+    expect run_program() == CommandResult {
       stdout: """
         coarse: 19.00 mm in 15 min
           note: the output step lowers the peak from 120.00 to 76.00 mm/h at Zoo
@@ -617,20 +608,9 @@ test "a coarse output step gets a note, which names the first of the areas that 
   })
 }
 
-const day_rainfall_csv = "{steep_rainfall_csv}1440,48,72\n"
-const two_areas = "West,0,0\nOld Town,3000,0"
-const squall_row = "squall,15,10,50,5,,270,36"
-
-fn run_with(options: Str, area_rows: Str, storm_rows: Str) -> CommandResult {
-  write_file("rainfall.csv", day_rainfall_csv)
-  write_file("areas.csv", "name,east_m,north_m\n{area_rows}\n")
-  write_file("storms.csv", "{storms_header}\n{storm_rows}\n")
-  run_program(options)
-}
-
 test "a storm's run lasts to the end of its series, and then a day" with scenarios {
-  with_inputs(usual, () => {
-    expect run_with("--swmm 2027-06-01T08:00", two_areas, squall_row) == CommandResult {
+  with_inputs(Inputs(day_table, two_areas, squall_row), () => {
+    expect run_program("--swmm 2027-06-01T08:00") == CommandResult {
       stdout: """
         squall: 19.00 mm in 15 min
           swmm: 2027-06-01 08:00 to 2027-06-02 08:20
@@ -644,9 +624,9 @@ test "a storm's run lasts to the end of its series, and then a day" with scenari
 
 test "storms with different steps share one, and each run is as long as it is alone"
     with scenarios {
-  with_inputs(usual, () => {
-    storm_rows = "coarse,15,10,50,5,6,,\nhour,60,2,50,10,,270,18\nall day,1440,10,50,1440,,,"
-    expect run_with("--swmm 2028-02-27T23:50", two_areas, storm_rows) == CommandResult {
+  storm_rows = "coarse,15,10,50,5,6,,\nhour,60,2,50,10,,270,18\nall day,1440,10,50,1440,,,"
+  with_inputs(Inputs(day_table, two_areas, storm_rows), () => {
+    expect run_program("--swmm 2028-02-27T23:50") == CommandResult {
       stdout: """
         coarse: 19.00 mm in 15 min
           note: the output step lowers the peak from 120.00 to 104.00 mm/h at West
@@ -673,62 +653,60 @@ test "storms with different steps share one, and each run is as long as it is al
 
 test "a storm may begin just as the last run ends, and otherwise waits for the start's time of day"
     with scenarios {
-  with_inputs(usual, () => {
-    storm_rows = "still,60,10,50,15,,,\nmoving,60,10,50,5,,90,36\nlast,60,2,50,10,,,"
-    expect run_with("--swmm 2027-12-30T08:00 --dry-hours 23", two_areas, storm_rows)
-      == CommandResult {
-        stdout: """
-          still: 32.00 mm in 60 min
-            swmm: 2027-12-30 08:00 to 2027-12-31 08:00
-          moving: 32.00 mm in 60 min
-            swmm: 2027-12-31 08:00 to 2028-01-01 08:05
-          last: 20.00 mm in 60 min
-            swmm: 2028-01-02 08:00 to 2028-01-03 08:00
-          Wrote 6 series to rain
-          SWMM step for all storms: 5 min
+  storm_rows = "still,60,10,50,15,,,\nmoving,60,10,50,5,,90,36\nlast,60,2,50,10,,,"
+  with_inputs(Inputs(day_table, two_areas, storm_rows), () => {
+    expect run_program("--swmm 2027-12-30T08:00 --dry-hours 23") == CommandResult {
+      stdout: """
+        still: 32.00 mm in 60 min
+          swmm: 2027-12-30 08:00 to 2027-12-31 08:00
+        moving: 32.00 mm in 60 min
+          swmm: 2027-12-31 08:00 to 2028-01-01 08:05
+        last: 20.00 mm in 60 min
+          swmm: 2028-01-02 08:00 to 2028-01-03 08:00
+        Wrote 6 series to rain
+        SWMM step for all storms: 5 min
 
-          """,
-      }
+        """,
+    }
   })
 }
 
 test "a run with no dry hours may end at midnight, in a century that has no leap day"
     with scenarios {
-  with_inputs(usual, () => {
-    storm_rows = "a,60,2,50,60,,,\nb,1440,2,50,90,,,"
-    expect run_with("--swmm 2100-02-28T23:00 --dry-hours 0", two_areas, storm_rows)
-      == CommandResult {
-        stdout: """
-          a: 20.00 mm in 60 min
-            swmm: 2100-02-28 23:00 to 2100-03-01 00:00
-          b: 48.00 mm in 1440 min
-            swmm: 2100-03-01 23:00 to 2100-03-02 23:00
-          Wrote 4 series to rain
-          SWMM step for all storms: 30 min
+  storm_rows = "a,60,2,50,60,,,\nb,1440,2,50,90,,,"
+  with_inputs(Inputs(day_table, two_areas, storm_rows), () => {
+    expect run_program("--swmm 2100-02-28T23:00 --dry-hours 0") == CommandResult {
+      stdout: """
+        a: 20.00 mm in 60 min
+          swmm: 2100-02-28 23:00 to 2100-03-01 00:00
+        b: 48.00 mm in 1440 min
+          swmm: 2100-03-01 23:00 to 2100-03-02 23:00
+        Wrote 4 series to rain
+        SWMM step for all storms: 30 min
 
-          """,
-      }
+        """,
+    }
   })
 }
 
 test "a start that isn't a real time exits with 2" with scenarios {
-  with_inputs(usual, () => {
+  with_inputs(Inputs(day_table, two_areas, squall_row), () => {
     start = each("2027-02-29T08:00", "1899-12-31T23:59", "2027-06-01T08:00:00")
-    outcome = run_with("--swmm {start}", two_areas, squall_row)
+    outcome = run_program("--swmm {start}")
     expect outcome.exit_code == 2 and outcome.stdout == "" and outcome.stderr.contains("--swmm")
     expect read_file("rain/runs.csv") is none
   })
 }
 
 test "the dry hours are a whole number up to a year's, and need --swmm" with scenarios {
-  with_inputs(usual, () => {
+  with_inputs(Inputs(day_table, two_areas, squall_row), () => {
     start = "--swmm 2027-06-01T08:00"
     options = each("--dry-hours 24", "{start} --dry-hours {each("-1", "8761", "1.5", "day")}")
-    outcome = run_with(options, two_areas, squall_row)
+    outcome = run_program(options)
     expect outcome.exit_code == 2 and outcome.stderr.contains("--dry-hours")
     expect read_file("rain/runs.csv") is none
 
-    expect run_with("{start} --dry-hours 8760", two_areas, squall_row).stdout
+    expect run_program("{start} --dry-hours 8760").stdout
       .contains("  swmm: 2027-06-01 08:00 to 2028-05-31 08:20\n")
   })
 }
@@ -739,27 +717,27 @@ const too_late = CommandResult {
 }
 
 test "a simulation has to end by the last minute of 9999" with scenarios {
-  with_inputs(usual, () => {
-    expect run_with("--swmm 9999-12-30T08:00", two_areas, "{squall_row}\nsecond,15,2,50,5,,,")
-      == too_late
-    expect run_with("--swmm 9999-12-30T23:40", two_areas, squall_row) == too_late
+  with_inputs(Inputs(day_table, two_areas, "{squall_row}\nsecond,15,2,50,5,,,"), () => {
+    expect run_program("--swmm 9999-12-30T08:00") == too_late
+
+    write_file("storms.csv", storms_csv(squall_row))
+    expect run_program("--swmm 9999-12-30T23:40") == too_late
     expect read_file("rain/runs.csv") is none
-    expect run_with("--swmm 9999-12-30T23:39", two_areas, squall_row).stdout
-      .contains(" to 9999-12-31 23:59\n")
+    expect run_program("--swmm 9999-12-30T23:39").stdout.contains(" to 9999-12-31 23:59\n")
   })
 }
 
 test "longitude and latitude are reported before an end after 9999 is" with scenarios {
-  with_inputs(usual, () => {
-    expect run_with("--swmm 9999-12-31T08:00", degrees, moving_row) == degrees_refused
+  with_inputs(Inputs(day_table, areas_in_degrees, moving_row), () => {
+    expect run_program("--swmm 9999-12-31T08:00") == degrees_refused
   })
 }
 
 test "each storm has the lines to paste into a model, and so do all of them together"
     with scenarios {
-  with_inputs(usual, () => {
-    storm_rows = "all day,1440,10,50,1440,,,\n{squall_row}"
-    expect run_with("--swmm 2027-06-01T08:00", two_areas, storm_rows).exit_code == 0
+  storm_rows = "all day,1440,10,50,1440,,,\n{squall_row}"
+  with_inputs(Inputs(day_table, two_areas, storm_rows), () => {
+    expect run_program("--swmm 2027-06-01T08:00").exit_code == 0
     expect read_file("rain/swmm/squall.inp") == """
       [OPTIONS]
       START_DATE 06/01/2027
@@ -795,22 +773,22 @@ test "each storm has the lines to paste into a model, and so do all of them toge
 }
 
 test "areas that would share a gage are refused, but only with --swmm" with scenarios {
-  with_inputs(usual, () => {
-    area_rows = "Old Town,0,0\nWest,1500,0\nold_town,3000,0"
-    expect run_with("--swmm 2027-06-01T08:00", area_rows, still_row) == CommandResult {
+  area_rows = "Old Town,0,0\nWest,1500,0\nold_town,3000,0"
+  with_inputs(Inputs(day_table, area_rows, still_row), () => {
+    expect run_program("--swmm 2027-06-01T08:00") == CommandResult {
       exit_code: 1,
       stderr: "designstorm: areas.csv: cell A4: cell A2 has the same name as a SWMM gage, where each space becomes _\n",
     }
 
-    expect run_with("", area_rows, still_row)
+    expect run_program()
       == CommandResult { stdout: "still: 19.00 mm in 15 min\nWrote 3 series to rain\n" }
   })
 }
 
 test "a rain file has each step with rain, area by area and then by time" with scenarios {
-  with_inputs(usual, () => {
-    storm_rows = "{squall_row}\nblock,10,2,50,10,,,"
-    expect run_with("--swmm 2027-12-31T23:50", two_areas, storm_rows).exit_code == 0
+  storm_rows = "{squall_row}\nblock,10,2,50,10,,,"
+  with_inputs(Inputs(day_table, two_areas, storm_rows), () => {
+    expect run_program("--swmm 2027-12-31T23:50").exit_code == 0
     expect read_file("rain/swmm/block.dat")
       == "West 2027 12 31 23 50 9.00\nOld_Town 2027 12 31 23 50 9.00\n"
     expect read_file("rain/swmm/_all.dat") == """
@@ -906,10 +884,13 @@ test "SWMM's rain and times are the same as a model's" (
   var joint_step = steps[0]
   while steps.any(step => step % joint_step != 0) { joint_step -= 1 }
 
-  with_inputs(usual, () => {
-    write_file("rainfall.csv", samples.city_csv)
-    write_file("areas.csv", "name,east_m,north_m\nz 1,{far.0},{far.1}\na b c,1500,-5\n")
-    write_file("storms.csv", wanted_csv(wanted, [joint_step; 3]))
+  inputs = Inputs {
+    rainfall: samples.city_csv,
+    areas: areas_csv("z 1,{far.0},{far.1}\na b c,1500,-5"),
+    storms: wanted_csv(wanted, [joint_step; 3]),
+  }
+
+  with_inputs(inputs, () => {
     expect run_program(out: "cut").exit_code == 0
     write_file("storms.csv", wanted_csv(wanted, steps))
     start_text = counted_text(year, start).replace(" ", "T")
@@ -945,9 +926,9 @@ const two_bands_line = "Uplift: 40% up to 60 min, 20% up to 1440 min\n"
 
 test "an uplift raises each row by its band, and is recorded in the summary and the folder"
     with scenarios {
-  with_inputs(usual, () => {
-    storm_rows = "squall,15,10,50,5,,,\nhour,60,2,50,5,,,\nday,1440,10,50,60,,,"
-    expect run_with(two_bands, two_areas, storm_rows) == CommandResult {
+  storm_rows = "squall,15,10,50,5,,,\nhour,60,2,50,5,,,\nday,1440,10,50,60,,,"
+  with_inputs(Inputs(day_table, two_areas, storm_rows), () => {
+    expect run_program(two_bands) == CommandResult {
       stdout: """
         Uplift: 40% up to 60 min, 20% up to 1440 min
         squall: 26.60 mm in 15 min
@@ -963,22 +944,18 @@ test "an uplift raises each row by its band, and is recorded in the summary and 
 }
 
 test "a storm between rows is interpolated from the raised depths" with scenarios {
-  with_inputs(usual, () => {
-    expect run_with(two_bands, two_areas, "between,360,5,50,10,,,\nhalf hour,30,10,50,5,,,")
-      == CommandResult {
-        stdout: "{two_bands_line}between: 55.05 mm in 360 min\nhalf hour: 34.52 mm in 30 min\nWrote 4 series to rain\n",
-      }
+  inputs = Inputs(day_table, two_areas, "between,360,5,50,10,,,\nhalf hour,30,10,50,5,,,")
+  with_inputs(inputs, () => {
+    expect run_program(two_bands) == CommandResult {
+      stdout: "{two_bands_line}between: 55.05 mm in 360 min\nhalf hour: 34.52 mm in 30 min\nWrote 4 series to rain\n",
+    }
   })
 }
 
 test "raised halves go up, and the summary has even the bands that cover no row" with scenarios {
-  with_inputs(usual, () => {
-    write_file("rainfall.csv", "minutes,10,2\n120,61.05,40\n10,16.05,10.01\n30,30.1,20.03\n")
-    write_file("areas.csv", "name,east_m,north_m\n{two_areas}\n")
-    write_file(
-      "storms.csv",
-      "{storms_header}\na,10,2,50,5,,,\nb,10,10,50,5,,,\nc,30,2,50,5,,,\nd,30,10,50,5,,,\ne,120,10,50,5,,,\n",
-    )
+  storm_rows = "a,10,2,50,5,,,\nb,10,10,50,5,,,\nc,30,2,50,5,,,\nd,30,10,50,5,,,\ne,120,10,50,5,,,"
+  table = "minutes,10,2\n120,61.05,40\n10,16.05,10.01\n30,30.1,20.03\n"
+  with_inputs(Inputs(table, two_areas, storm_rows), () => {
     expect run_program("--uplift 5:200,29:50,119:15,527040:0") == CommandResult {
       stdout: """
         Uplift: 200% up to 5 min, 50% up to 29 min, 15% up to 119 min, 0% up to 527040 min
@@ -1000,28 +977,27 @@ test "raised halves go up, and the summary has even the bands that cover no row"
 }
 
 test "an uplift goes with --swmm, and with the note about a lowered peak" with scenarios {
-  with_inputs(usual, () => {
-    storm_rows = "coarse,15,10,50,5,6,,\nmoving,60,2,50,10,,270,18"
-    expect run_with("--uplift 1440:25 --swmm 2027-06-01T08:00", two_areas, storm_rows)
-      == CommandResult {
-        stdout: """
-          Uplift: 25% up to 1440 min
-          coarse: 23.75 mm in 15 min
-            note: the output step lowers the peak from 150.00 to 130.00 mm/h at West
-            swmm: 2027-06-01 08:00 to 2027-06-02 08:18
-          moving: 25.00 mm in 60 min
-            swmm: 2027-06-03 08:00 to 2027-06-04 09:10
-          Wrote 4 series to rain
-          SWMM step for all storms: 2 min
+  storm_rows = "coarse,15,10,50,5,6,,\nmoving,60,2,50,10,,270,18"
+  with_inputs(Inputs(day_table, two_areas, storm_rows), () => {
+    expect run_program("--uplift 1440:25 --swmm 2027-06-01T08:00") == CommandResult {
+      stdout: """
+        Uplift: 25% up to 1440 min
+        coarse: 23.75 mm in 15 min
+          note: the output step lowers the peak from 150.00 to 130.00 mm/h at West
+          swmm: 2027-06-01 08:00 to 2027-06-02 08:18
+        moving: 25.00 mm in 60 min
+          swmm: 2027-06-03 08:00 to 2027-06-04 09:10
+        Wrote 4 series to rain
+        SWMM step for all storms: 2 min
 
-          """,
-      }
+        """,
+    }
   })
 }
 
 test "a row beyond the last band is refused, even if no storm needs it" with scenarios {
-  with_inputs(usual, () => {
-    expect run_with("--uplift 60:40,1439:20", two_areas, "squall,15,10,50,5,,,") == CommandResult {
+  with_inputs(Inputs(day_table, two_areas, "squall,15,10,50,5,,,"), () => {
+    expect run_program("--uplift 60:40,1439:20") == CommandResult {
       exit_code: 1,
       stderr: "designstorm: rainfall.csv: cell A6: 1440 minutes is longer than the uplift's last band\n",
     }
@@ -1031,10 +1007,8 @@ test "a row beyond the last band is refused, even if no storm needs it" with sce
 }
 
 test "a depth that's raised too far is refused, even if no storm needs it" with scenarios {
-  with_inputs(usual, () => {
-    write_file("rainfall.csv", "minutes,2,10\n10,10,16\n20,14,90000\n")
-    write_file("areas.csv", "name,east_m,north_m\n{two_areas}\n")
-    write_file("storms.csv", "{storms_header}\nburst,10,2,50,5,,,\n")
+  inputs = Inputs("minutes,2,10\n10,10,16\n20,14,90000\n", two_areas, "burst,10,2,50,5,,,")
+  with_inputs(inputs, () => {
     expect run_program("--uplift 20:20") == CommandResult {
       exit_code: 1,
       stderr: "designstorm: rainfall.csv: an uplift of 20% raises cell C3 (20 min, 10-year: 90000.00 mm) above 100000 mm\n",
@@ -1056,9 +1030,9 @@ test "an uplift that leaves a longer storm with less rain is refused" with scena
 }
 
 test "a wrong uplift exits with 2" with scenarios {
-  with_inputs(usual, () => {
+  with_inputs(Inputs(day_table, two_areas, "squall,15,10,50,5,,,"), () => {
     bands = each("1440:20,60:40", "1440:201", "-5:10", "", "1440:20 --uplift 1440:30")
-    outcome = run_with("--uplift {bands}", two_areas, "squall,15,10,50,5,,,")
+    outcome = run_program("--uplift {bands}")
     expect outcome.exit_code == 2 and outcome.stdout == "" and outcome.stderr.contains("--uplift")
     expect files_in("rain").is_empty()
   })
@@ -1118,9 +1092,8 @@ test "an uplift gives the same files, summary or refusal as a table that's retyp
   uplift = bands.map(band => "{band.0}:{band.1}").join(",")
   heading = "Uplift: {bands.map(band => "{band.1}% up to {band.0} min").join(", ")}\n"
   options = "--swmm 2027-06-01T08:00"
-  with_inputs(usual, () => {
-    write_file("storms.csv", wanted_csv(wanted, wanted.map(storm => Int(storm.output_step))))
-    write_file("rainfall.csv", retyped_city(bands))
+  storms = wanted_csv(wanted, wanted.map(storm => Int(storm.output_step)))
+  with_inputs(Inputs { ..usual, rainfall: retyped_city(bands), storms }, () => {
     retyped = run_program(options, out: "retyped")
     write_file("rainfall.csv", samples.city_csv)
     outcome = run_program("{options} --uplift {uplift}")
@@ -1139,17 +1112,13 @@ test "an uplift gives the same files, summary or refusal as a table that's retyp
   })
 }
 
-const hourly_rainfall_csv = "minutes,2,10\n1440,48,72\n60,18,30\n120,24,39\n"
+const hourly_table = "minutes,2,10\n1440,48,72\n60,18,30\n120,24,39\n"
 
 test "a storm that's built in steps shorter than any row gets a note, whatever its output step"
     with scenarios {
-  with_inputs(usual, () => {
-    write_file("rainfall.csv", hourly_rainfall_csv)
-    write_file("areas.csv", "name,east_m,north_m\n{two_areas}\n")
-    write_file(
-      "storms.csv",
-      "{storms_header}\nfine,120,10,50,5,,,\nhourly,120,10,50,60,,,\nrecut,120,10,50,60,5,,\nregrouped,60,2,50,30,60,,\n",
-    )
+  storm_rows =
+    "fine,120,10,50,5,,,\nhourly,120,10,50,60,,,\nrecut,120,10,50,60,5,,\nregrouped,60,2,50,30,60,,"
+  with_inputs(Inputs(hourly_table, two_areas, storm_rows), () => {
     expect run_program() == CommandResult {
       stdout: """
         fine: 39.00 mm in 120 min
@@ -1166,10 +1135,7 @@ test "a storm that's built in steps shorter than any row gets a note, whatever i
 }
 
 test "the note about the table's rows comes before a storm's other lines" with scenarios {
-  with_inputs(usual, () => {
-    write_file("rainfall.csv", hourly_rainfall_csv)
-    write_file("areas.csv", "name,east_m,north_m\n{two_areas}\n")
-    write_file("storms.csv", "{storms_header}\ncoarse,60,10,50,10,120,,\n")
+  with_inputs(Inputs(hourly_table, two_areas, "coarse,60,10,50,10,120,,"), () => {
     expect run_program("--uplift 1440:20 --swmm 2027-06-01T08:00") == CommandResult {
       stdout: """
         Uplift: 20% up to 1440 min
@@ -1204,9 +1170,8 @@ test "a storm gets the note about the table's rows just when every row is longer
     }
   }
 
-  with_inputs(usual, () => {
-    write_file("rainfall.csv", "minutes,2\n{durations.map(each => "{each},{each}\n").join("")}")
-    write_file("storms.csv", storms_text)
+  rainfall = "minutes,2\n{durations.map(each => "{each},{each}\n").join("")}"
+  with_inputs(Inputs { ..usual, rainfall, storms: storms_text }, () => {
     summary = run_program().stdout
     lines = summary.lines().filter(line => not line.starts_with(lowered))
     expect lines.join("\n") == "{expected.join("\n")}\nWrote 6 series to rain"
@@ -1221,34 +1186,36 @@ fn ditto_refused(path: Str, address: Str) -> CommandResult {
 }
 
 test "ditto marks among the areas are refused" with scenarios {
-  with_inputs(usual, () => {
-    write_file("rainfall.csv", day_rainfall_csv)
-    write_file("areas.csv", "name,soil,east_m,north_m\nL,clay,0,0\nM,\",1000,0\nN,\",9000,0\n")
-    write_file("storms.csv", "{storms_header}\ns,60,10,35,5,,270,36\n")
+  inputs = Inputs {
+    rainfall: day_table,
+    areas: "name,soil,east_m,north_m\nL,clay,0,0\nM,\",1000,0\nN,\",9000,0\n",
+    storms: storms_csv("s,60,10,35,5,,270,36"),
+  }
+
+  with_inputs(inputs, () => {
     expect run_program() == ditto_refused("areas.csv", "B3")
     expect files_in("rain").is_empty()
   })
 }
 
 test "ditto marks at the ends of the storms' lines are refused" with scenarios {
-  with_inputs(usual, () => {
-    write_file("rainfall.csv", day_rainfall_csv)
-    write_file(
-      "storms.csv",
-      "{storms_header},source\na,60,2,35,5,,,,city\r\nb,60,5,35,5,,,,\"\r\nc,60,10,35,5,,,,\"\r\n",
-    )
-    expect run_program() == ditto_refused("storms.csv", "I3")
-  })
+  inputs = Inputs {
+    ..usual,
+    rainfall: day_table,
+    storms: "{storms_header},source\na,60,2,35,5,,,,city\r\nb,60,5,35,5,,,,\"\r\nc,60,10,35,5,,,,\"\r\n",
+  }
+
+  with_inputs(inputs, () => { expect run_program() == ditto_refused("storms.csv", "I3") })
 }
 
 test "other quoted cells may hold commas, line breaks and quotes" with scenarios {
-  with_inputs(usual, () => {
-    write_file("rainfall.csv", day_rainfall_csv)
-    write_file(
-      "areas.csv",
-      "name,soil,east_m,north_m\nL,\"clay, wet\nand deep\",0,0\nM,\"\"\"\",1000,0\nN,\"\",2000,0\nO,\"6\"\", then sand,\",3000,0\nP,\"peat\n\",4000,0\n",
-    )
-    write_file("storms.csv", "{storms_header}\ns,15,10,50,5,,,\n")
+  inputs = Inputs {
+    rainfall: day_table,
+    areas: "name,soil,east_m,north_m\nL,\"clay, wet\nand deep\",0,0\nM,\"\"\"\",1000,0\nN,\"\",2000,0\nO,\"6\"\", then sand,\",3000,0\nP,\"peat\n\",4000,0\n",
+    storms: storms_csv("s,15,10,50,5,,,"),
+  }
+
+  with_inputs(inputs, () => {
     expect run_program()
       == CommandResult { stdout: "s: 19.00 mm in 15 min\nWrote 5 series to rain\n" }
   })
@@ -1314,9 +1281,10 @@ test "lone quote marks down any column of any input are refused, and the first i
 }
 
 test "a peak that's given as a ratio is refused" with scenarios {
-  with_inputs(usual, () => {
-    ratio = each("0.35", "0.99", "0.01", "0.375")
-    expect run_with("", two_areas, "p,60,10,35,5,,,\nr,60,10,{ratio},5,,,") == CommandResult {
+  ratio = each("0.35", "0.99", "0.01", "0.375")
+  inputs = Inputs(day_table, two_areas, "p,60,10,35,5,,,\nr,60,10,{ratio},5,,,")
+  with_inputs(inputs, () => {
+    expect run_program() == CommandResult {
       exit_code: 1,
       stderr: "designstorm: storms.csv: cell D3: expected a percent, such as 35 and not 0.35, but found \"{ratio}\"\n",
     }
@@ -1326,21 +1294,22 @@ test "a peak that's given as a ratio is refused" with scenarios {
 }
 
 test "peaks of exactly 0 and 1 are percents" with scenarios {
-  with_inputs(usual, () => {
-    area_rows = "Mill Creek Subcatchment 1,0,0\nMill Creek Subcatchment 2,3000,0"
-    storm_rows = "first,60,10,0,5,,,\nzero,60,10,0.00,5,,,\none,60,10,1,5,,,"
-    expect run_with("", area_rows, storm_rows) == CommandResult {
+  area_rows = "Mill Creek Subcatchment 1,0,0\nMill Creek Subcatchment 2,3000,0"
+  storm_rows = "first,60,10,0,5,,,\nzero,60,10,0.00,5,,,\none,60,10,1,5,,,"
+  with_inputs(Inputs(day_table, area_rows, storm_rows), () => {
+    expect run_program() == CommandResult {
       stdout: "first: 32.00 mm in 60 min\nzero: 32.00 mm in 60 min\none: 32.00 mm in 60 min\nWrote 6 series to rain\n",
     }
   })
 }
 
 test "a chart shows its area's whole name, however long the storm's is" with scenarios {
-  with_inputs(usual, () => {
-    names = [1, 2, 3, 4].map(number => "Mill Creek Subcatchment {number}")
-    storm = "s".repeat(60)
-    area_rows = names.map(name => "{name},0,0").join("\n")
-    expect run_with("", area_rows, "{storm},60,10,35,5,,,").exit_code == 0
+  names = [1, 2, 3, 4].map(number => "Mill Creek Subcatchment {number}")
+  storm = "s".repeat(60)
+  area_rows = names.map(name => "{name},0,0").join("\n")
+  inputs = Inputs(day_table, area_rows, "{storm},60,10,35,5,,,")
+  with_inputs(inputs, () => {
+    expect run_program().exit_code == 0
     overview = read_file("rain/charts/{storm}/_overview.svg") else panic("the overview is missing")
     for name in names {
       chart = read_file("rain/charts/{storm}/{name}.svg") else panic("the chart is missing")
