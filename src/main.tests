@@ -16,6 +16,20 @@ pub fn Inputs.new(table: Str, area_rows: Str, storm_rows: Str) -> Inputs {
   Inputs { rainfall: table, areas: areas_csv(area_rows), storms: storms_csv(storm_rows) }
 }
 
+pub table Input | path: Str {
+  rainfall      | "rainfall.csv"
+  areas         | "areas.csv"
+  storms        | "storms.csv"
+}
+
+pub fn Inputs.text(self, input: Input) -> Str {
+  match input {
+    :rainfall => @rainfall
+    :areas => @areas
+    :storms => @storms
+  }
+}
+
 pub const short_table = "minutes,2,10\n10,10,16\n20,14,22\n30,16,25\n40,17,27\n"
 pub const steep_table = "minutes,2,10\n5,6,10\n10,9,16\n15,11,19\n60,20,32\n"
 pub const day_table = "{steep_table}1440,48,72\n"
@@ -42,9 +56,9 @@ pub fn with_inputs(inputs: Inputs, scene: fn()) {
     main,
     autostart: false,
     files: [
-      ("rainfall.csv", inputs.rainfall),
-      ("areas.csv", inputs.areas),
-      ("storms.csv", inputs.storms),
+      (Input.rainfall.path, inputs.rainfall),
+      (Input.areas.path, inputs.areas),
+      (Input.storms.path, inputs.storms),
     ],
     scene,
   )
@@ -320,6 +334,7 @@ test "whatever the storm, its files keep the rules" (
 
 type Count = Int where 5 <= it <= 12
 
+// A storm that fits the city's table, and goes north or east at a meter a second.
 data Wanted {
   count: Count,
   step: SmallStep,
@@ -330,6 +345,20 @@ data Wanted {
 }
 
 type Period = Int where 2 <= it <= 100
+
+fn own_output_step(storm: Wanted) -> Int { storm.output_step }
+
+// The storms are named s0, s1 and so on.
+fn wanted_csv(wanted: [Wanted], output_step: fn(Wanted) -> Int = own_output_step) -> Text {
+  var text = "{storms_header}\n"
+  for at, storm in wanted {
+    text.add("s{at},{storm.count * storm.step},{storm.years},{storm.peak},{storm.step},")
+    text.add("{output_step(storm)},{if storm.is_northbound { 180 } else { 270 }},3.6\n")
+  }
+
+  text
+}
+
 type Near = Int where 0 <= it <= 3000
 
 fn two_places(hundredths: Int) -> Text { "{hundredths / 100}.{(hundredths % 100).zero_pad(2)}" }
@@ -341,15 +370,13 @@ test "each storm's series in each area, the run list and the summary are the sam
   wanted: [Wanted; 2],
   places: [(Near, Near); 3],
 ) with scenarios {
-  var areas_text = "name,east_m,north_m\n", storms_text = "{storms_header}\n"
-  for at, (east, north) in places { areas_text.add("a{at},{east},{north}\n") }
+  var area_rows = List<Text>()
+  for at, (east, north) in places { area_rows.push("a{at},{east},{north}") }
 
   var files = Map<Text, Text>(), runs = "", summary = ""
   for number, storm in wanted {
     Wanted { count, step, output_step, peak, years, is_northbound } = storm
-    (minutes, from) = (count * step, if is_northbound { 180 } else { 270 })
-    storms_text.add("s{number},{minutes},{years},{peak},{step},{output_step},{from},3.6\n")
-
+    minutes = count * step
     curve = curve_of(samples.city_table(), units.Years(years))
     shape = hyetograph.design(curve, minutes, step, hyetograph.Percent(peak))
     along = places.map(((east, north)) => if is_northbound { north } else { east })
@@ -384,7 +411,12 @@ test "each storm's series in each area, the run list and the summary are the sam
     }
   }
 
-  inputs = Inputs { rainfall: samples.city_csv, areas: areas_text, storms: storms_text }
+  inputs = Inputs {
+    rainfall: samples.city_csv,
+    areas: areas_csv(area_rows.join("\n")),
+    storms: wanted_csv(wanted),
+  }
+
   with_inputs(inputs, () => {
     outcome = run_program()
     if places.any(place => place != places[0])
@@ -399,19 +431,13 @@ test "each storm's series in each area, the run list and the summary are the sam
   })
 }
 
-table Input | path: Str      | text: Str {
-  rainfall  | "rainfall.csv" | usual.rainfall
-  areas     | "areas.csv"    | usual.areas
-  storms    | "storms.csv"   | usual.storms
-}
-
 // Changes one byte of an input, or cuts the input off there.
 test "a damaged input is used or refused, and never causes a crash" (
   input: Input,
   position: u16,
   new_byte: u8?,
 ) with scenarios {
-  var bytes = copy input.text.bytes
+  var bytes = copy usual.text(input).bytes
   at = Int(position) % bytes.size
   if new_byte is some(byte) { bytes[at] = byte } else { bytes.truncate(at) }
   with_inputs(usual, () => {
@@ -426,20 +452,21 @@ test "a damaged input is used or refused, and never causes a crash" (
 type Padding = Int where 0 <= it <= 3
 
 // Each of these ends in cells that are blank, and a spreadsheet may save more.
-table Sparse | path: Str      | header: Str                 | row: Str {
-  rainfall   | "rainfall.csv" | "minutes,10"                | "40,27.5"
-  areas      | "areas.csv"    | "name,east_m,north_m,notes" | "Pond 2.1,12.5,300.25,"
-  storms     | "storms.csv"   | storms_header               | "still,40,10,37.10,10,,,"
+const sparse = Inputs {
+  rainfall: "minutes,10\n40,27.5",
+  areas: "name,east_m,north_m,notes\nPond 2.1,12.5,300.25,",
+  storms: "{storms_header}\nstill,40,10,37.10,10,,,",
 }
 
 // A comma shifts the cells after it under the wrong headings, where they may still look right.
 test "a row with a stray comma anywhere is refused, however many blank cells follow" (
-  input: Sparse,
+  input: Input,
   padding: Padding,
   position: u8,
 ) with scenarios {
   blanks = ",".repeat(padding)
-  (header, row) = ("{input.header}{blanks}", "{input.row}{blanks}")
+  lines = sparse.text(input).lines()
+  (header, row) = ("{lines[0]}{blanks}", "{lines[1]}{blanks}")
   at = Int(position) % (row.size + 1)
   with_inputs(usual, () => {
     write_file(input.path, "{header}\n{row[..at]},{row[at..].trim_prefix(".")}\n")
@@ -861,16 +888,6 @@ fn model_lines(gage: Str, series: Str, step: Int, year: Int, begin: Int) -> Text
   lines
 }
 
-fn wanted_csv(wanted: [Wanted], output_steps: [Int]) -> Text {
-  var text = "{storms_header}\n"
-  for at, storm in wanted {
-    text.add("s{at},{storm.count * storm.step},{storm.years},{storm.peak},{storm.step},")
-    text.add("{output_steps[at]},{if storm.is_northbound { 180 } else { 270 }},3.6\n")
-  }
-
-  text
-}
-
 // The model starts from the series files, and from those of a second run in the joint step.
 test "SWMM's rain and times are the same as a model's" (
   wanted: [Wanted; 3],
@@ -887,12 +904,12 @@ test "SWMM's rain and times are the same as a model's" (
   inputs = Inputs {
     rainfall: samples.city_csv,
     areas: areas_csv("z 1,{far.0},{far.1}\na b c,1500,-5"),
-    storms: wanted_csv(wanted, [joint_step; 3]),
+    storms: wanted_csv(wanted, _ => joint_step),
   }
 
   with_inputs(inputs, () => {
     expect run_program(out: "cut").exit_code == 0
-    write_file("storms.csv", wanted_csv(wanted, steps))
+    write_file("storms.csv", wanted_csv(wanted, storm => storm.output_step * multiple))
     start_text = counted_text(year, start).replace(" ", "T")
     outcome = run_program("--swmm {start_text} --dry-hours {dry_hours}")
     expect outcome.stdout.ends_with("SWMM step for all storms: {joint_step} min\n")
@@ -1092,8 +1109,7 @@ test "an uplift gives the same files, summary or refusal as a table that's retyp
   uplift = bands.map(band => "{band.0}:{band.1}").join(",")
   heading = "Uplift: {bands.map(band => "{band.1}% up to {band.0} min").join(", ")}\n"
   options = "--swmm 2027-06-01T08:00"
-  storms = wanted_csv(wanted, wanted.map(storm => Int(storm.output_step)))
-  with_inputs(Inputs { ..usual, rainfall: retyped_city(bands), storms }, () => {
+  with_inputs(Inputs { ..usual, rainfall: retyped_city(bands), storms: wanted_csv(wanted) }, () => {
     retyped = run_program(options, out: "retyped")
     write_file("rainfall.csv", samples.city_csv)
     outcome = run_program("{options} --uplift {uplift}")
@@ -1222,10 +1238,10 @@ test "other quoted cells may hold commas, line breaks and quotes" with scenarios
 }
 
 // The areas and storms have columns that nothing reads: first, in the middle and last.
-table Annotated | path: Str      | text: Str {
-  rainfall      | "rainfall.csv" | "minutes,2,10\n10,10,16\n20,14,22\n40,17,27"
-  areas         | "areas.csv"    | "id,name,soil,east_m,north_m,notes\n1,L,clay,0,0,a\n2,M,clay,1000,0,a\n3,N,clay,9000,0,a"
-  storms        | "storms.csv"   | "id,{storms_header.replace("years", "by,years")},notes\n1,a,40,me,2,50,10,,,,a\n2,b,40,me,5,50,10,,,,a\n3,c,20,me,10,50,10,,,,a"
+const annotated = Inputs {
+  rainfall: "minutes,2,10\n10,10,16\n20,14,22\n40,17,27",
+  areas: "id,name,soil,east_m,north_m,notes\n1,L,clay,0,0,a\n2,M,clay,1000,0,a\n3,N,clay,9000,0,a",
+  storms: "id,{storms_header.replace("years", "by,years")},notes\n1,a,40,me,2,50,10,,,,a\n2,b,40,me,5,50,10,,,,a\n3,c,20,me,10,50,10,,,,a",
 }
 
 table Mark     | text: Str {
@@ -1247,17 +1263,15 @@ fn with_marks(text: Str, column: Size, marks: [Mark?], line_end: Str) -> Text {
 }
 
 test "lone quote marks down any column of any input are refused, and the first is named" (
-  input: Annotated,
+  input: Input,
   position: u8,
   marks: [Mark?; 4],
   has_crlf: Bool,
 ) with scenarios {
-  column = Int(position) % (input.text.lines()[0].count(",") + 1)
+  text = annotated.text(input)
+  column = Int(position) % (text.lines()[0].count(",") + 1)
   with_inputs(usual, () => {
-    write_file(
-      input.path,
-      with_marks(input.text, column, marks, if has_crlf { "\r\n" } else { "\n" }),
-    )
+    write_file(input.path, with_marks(text, column, marks, if has_crlf { "\r\n" } else { "\n" }))
     outcome = run_program()
     first = marks.find_where(mark => mark is not none) else {
       expect outcome.exit_code == 0
