@@ -2,12 +2,8 @@
 // each subject, and this has what they share.
 import csv
 import server/scenarios { CommandResult, read_file, run_command, write_file }
-import ./hyetograph
-import ./mass_curve
-import ./models { gauged }
-import ./samples { areas_csv, curve_of, storms_csv, storms_header }
-import ./scenes/notes { lowered, no_row_note }
-import ./scenes/positions { degrees_refused }
+import ./samples { areas_csv, storms_csv, storms_header }
+import ./scenes/wanted { Near, Wanted, Whole, wanted_csv }
 import ./sheet
 
 // The text of the three files that a run is given.
@@ -80,39 +76,14 @@ pub fn files_in(folder: Str) -> Map<Text, List<u8>> {
 }
 
 // The depths in a series file, in hundredths of a millimeter.
-fn read_depths(path: Str) -> List<Int> {
+pub fn read_depths(path: Str) -> List<Int> {
   text = read_file(path) else panic("the series is missing")
   text.lines()[1..].map(line => {
     (units.TwoPlaces.read(line.split(',').get(2) else "") else panic("that's no depth")).units
   })
 }
 
-fn two_places(hundredths: Int) -> Text { "{hundredths / 100}.{(hundredths % 100).zero_pad(2)}" }
-
-test "a storm crosses two areas" with scenarios {
-  with_inputs(usual, () => {
-    expect run_program() == CommandResult {
-      stdout: "squall: 27.00 mm in 40 min\n{lowered} 96.00 to 66.00 mm/h at East End\nWrote 2 series to rain\n",
-    }
-
-    expect read_file("rain/runs.csv") == """
-      storm,area,minutes,years,depth_mm,delay_s,step_min,steps,peak_start_min,peak_mm_h,series,chart
-      squall,West,40,10,27.00,0,10,6,10,96.00,series/squall/West.csv,charts/squall/West.svg
-      squall,East End,40,10,27.00,900,10,6,30,66.00,series/squall/East End.csv,charts/squall/East End.svg
-
-      """
-    expect read_file("rain/series/squall/East End.csv") == """
-      start_min,end_min,depth_mm,intensity_mm_h
-      0,10,0.00,0.00
-      10,20,1.50,9.00
-      20,30,9.50,57.00
-      30,40,11.00,66.00
-      40,50,4.00,24.00
-      50,60,1.00,6.00
-
-      """
-  })
-}
+pub fn two_places(hundredths: Int) -> Text { "{hundredths / 100}.{(hundredths % 100).zero_pad(2)}" }
 
 test "each series has a chart" with scenarios {
   with_inputs(usual, () => {
@@ -198,142 +169,6 @@ test "an unclosed quote is refused" with scenarios {
   })
 }
 
-pub type SmallStep = Int where 1 <= it <= 20
-type Rarity = Int where 200 <= it <= 1000
-type Whole = Int where 0 <= it <= 100
-type Offset = Int where -20_000 <= it <= 20_000
-
-test "whatever the storm, its files keep the rules" (
-  wanted_count: SmallStep,
-  step: SmallStep,
-  output_step: SmallStep,
-  rarity: Rarity,
-  peak: Whole,
-  east: Offset,
-) with scenarios {
-  minutes = step * wanted_count.clamp(10.ceil_div(step), 40 / step)  // This keeps it in the table.
-  years = units.TwoPlaces.units(rarity)
-  storm_row = "s,{minutes},{years},{peak},{step},{output_step},270,3.6"
-  with_inputs(Inputs(short_table, "a,0,0\nb,{east},777", storm_row), () => {
-    expect run_program().exit_code == 0
-
-    runs = (read_file("rain/runs.csv") else panic("the run list is missing")).lines()
-      .map(line => Text(line))
-    expect runs.size == 3
-    for run in runs[1..] {
-      cells = run.split(',').list()
-      depths = read_depths("rain/{cells[10]}")
-      expect units.TwoPlaces.units(depths.sum()).text() == cells[4]
-      expect depths.all(depth => depth >= 0)
-
-      // The storm goes east at a meter a second.
-      delay = max(if cells[1] == "a" { -east } else { east }, 0)
-      length = output_step * 60
-      expect cells[5] == "{delay}"
-      expect depths.size == (east.abs() + minutes * 60).ceil_div(length)
-      expect depths[..delay / length].sum() == 0
-      expect depths[(delay + minutes * 60).ceil_div(length)..].sum() == 0
-    }
-  })
-}
-
-type Count = Int where 5 <= it <= 12
-
-// A storm that fits the city's table, and goes north or east at a meter a second.
-data Wanted {
-  count: Count,
-  step: SmallStep,
-  output_step: SmallStep,
-  peak: Whole,
-  years: Period,
-  is_northbound: Bool,
-}
-
-type Period = Int where 2 <= it <= 100
-
-fn own_output_step(storm: Wanted) -> Int { storm.output_step }
-
-// The storms are named s0, s1 and so on.
-fn wanted_csv(wanted: [Wanted], output_step: fn(Wanted) -> Int = own_output_step) -> Text {
-  var text = "{storms_header}\n"
-  for at, storm in wanted {
-    text.add("s{at},{storm.count * storm.step},{storm.years},{storm.peak},{storm.step},")
-    text.add("{output_step(storm)},{if storm.is_northbound { 180 } else { 270 }},3.6\n")
-  }
-
-  text
-}
-
-type Near = Int where 0 <= it <= 3000
-
-fn per_hour(depth: Int, minutes: Int) -> Int { (120 * depth + minutes) / (2 * minutes) }
-
-// The model starts from the designed shape, which has claims and tests of its own.
-test "each storm's series in each area, the run list and the summary are the same as a model's" (
-  wanted: [Wanted; 2],
-  places: [(Near, Near); 3],
-) with scenarios {
-  var area_rows = List<Text>()
-  for at, (east, north) in places { area_rows.push("a{at},{east},{north}") }
-
-  var files = Map<Text, Text>(), runs = "", summary = ""
-  for number, storm in wanted {
-    Wanted { count, step, output_step, peak, years, is_northbound } = storm
-    minutes = count * step
-    curve = curve_of(samples.city_table(), units.Years(years))
-    shape = hyetograph.design(curve, minutes, step, hyetograph.Percent(peak))
-    along = places.map(((east, north)) => if is_northbound { north } else { east })
-    (first, last) = (along.min() else never, along.max() else never)
-    var peaks = List<Int>()
-    for at, meters in along {
-      depths = gauged(shape, step, meters - first, last - meters, output_step)
-      var text = "start_min,end_min,depth_mm,intensity_mm_h\n", heaviest = 0
-      for row, depth in depths {
-        text.add(
-          "{row * output_step},{(row + 1) * output_step},{two_places(depth)},{two_places(per_hour(depth, output_step))}\n"
-        )
-        if depth > depths[heaviest] { heaviest = row }
-      }
-
-      name = "s{number}/a{at}"
-      files["series/{name}.csv"] = text
-      runs.add("s{number},a{at},{minutes},{years},{two_places(shape.sum())},{meters - first},")
-      runs.add("{output_step},{depths.size},{heaviest * output_step},")
-      runs.add(
-        "{two_places(per_hour(depths[heaviest], output_step))},series/{name}.csv,charts/{name}.svg\n"
-      )
-      peaks.push(per_hour(depths[heaviest], output_step))
-    }
-
-    summary.add("s{number}: {two_places(shape.sum())} mm in {minutes} min\n")
-    if step < 5 { summary.add("{no_row_note(5, step)}\n") }
-    (built, lowest) = (per_hour(shape.max() else never, step), peaks.min() else never)
-    if 20 * (built - lowest) > built {
-      area = peaks.find(lowest) else panic("that's one of them")
-      summary.add("{lowered} {two_places(built)} to {two_places(lowest)} mm/h at a{area}\n")
-    }
-  }
-
-  inputs = Inputs {
-    rainfall: samples.city_csv,
-    areas: areas_csv(area_rows.join("\n")),
-    storms: wanted_csv(wanted),
-  }
-
-  with_inputs(inputs, () => {
-    outcome = run_program()
-    if places.any(place => place != places[0])
-        and places.all(a => places.all(b => a.0 - b.0 < 5 and a.1 - b.1 < 5)) {
-      expect outcome == degrees_refused
-      return
-    }
-
-    expect outcome == CommandResult { stdout: "{summary}Wrote 6 series to rain\n" }
-    for path, text in files { expect read_file("rain/{path}") == text }
-    expect (read_file("rain/runs.csv") else "").cut('\n').1 == runs
-  })
-}
-
 // Changes one byte of an input, or cuts the input off there.
 test "a damaged input is used or refused, and never causes a crash" (
   input: Input,
@@ -379,31 +214,6 @@ test "a row with a stray comma anywhere is refused, however many blank cells fol
 
     write_file(input.path, "{header}\n{row}\n")
     expect run_program().exit_code == 0
-  })
-}
-
-fn longest_dry_spell(depths: [Int]) -> Int? {
-  depths.split_where(depth => depth > 0).map(spell => spell.size).max()
-}
-
-test "a long storm in short steps has light rain out to its ends" with scenarios {
-  storm_rows = "three-day,4320,2,50,1,,,\nten-day,14400,2,50,1,,,"
-  table = "minutes,2\n5,7.1\n60,21.3\n1440,49.2\n4320,65\n14400,95\n"
-  with_inputs(Inputs(table, "Basin,0,0", storm_rows), () => {
-    note = no_row_note(5, 1)
-    expect run_program() == CommandResult {
-      stdout: "three-day: 65.00 mm in 4320 min\n{note}\nten-day: 95.00 mm in 14400 min\n{note}\nWrote 2 series to rain\n",
-    }
-
-    three_day = read_depths("rain/series/three-day/Basin.csv")
-    ten_day = read_depths("rain/series/ten-day/Basin.csv")
-    expect longest_dry_spell(three_day) is some(minutes) and minutes <= 10
-    expect longest_dry_spell(ten_day) is some(minutes) and minutes <= 10
-
-    // In unrounded steps, the wettest 3 days have 65.30 mm.
-    totals = mass_curve.MassCurve(ten_day.map(depth => units.Depth(depth)), 1).totals
-    wettest = List.filled_by(totals.size - 4320, at => totals[at + 4320] - totals[at]).max()
-    expect wettest is some(rain) and (rain - 6530).abs() <= 2
   })
 }
 

@@ -1,7 +1,8 @@
 // The summary's notes about a peak that may be too low.
 import server/scenarios { CommandResult, read_file }
-import /src/main { Inputs, SmallStep, run_program, steep_table, two_areas, usual, with_inputs }
+import /src/main { Inputs, run_program, steep_table, two_areas, usual, with_inputs }
 import /src/samples { storms_header }
+import ./wanted { SmallStep }
 
 pub const lowered = "  note: the output step lowers the peak from"
 
