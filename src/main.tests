@@ -79,12 +79,3 @@ pub fn read_depths(path: Str) -> List<Int> {
     (units.TwoPlaces.read(line.split(',').get(2) else "") else panic("that's no depth")).units
   })
 }
-
-pub fn two_places(hundredths: Int) -> Text { "{hundredths / 100}.{(hundredths % 100).zero_pad(2)}" }
-
-test "a wrong option exits with 2" with scenarios {
-  with_inputs(usual, () => {
-    expect run_program(each("--out other", "--force")).exit_code == 2
-    expect read_file("rain/runs.csv") is none
-  })
-}

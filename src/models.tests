@@ -18,3 +18,5 @@ pub fn gauged(shape: [Depth], step: Int, delay: Int, padding: Int, output_step: 
 
   depths
 }
+
+pub fn two_places(hundredths: Int) -> Text { "{hundredths / 100}.{(hundredths % 100).zero_pad(2)}" }

@@ -1,9 +1,16 @@
-// What the three inputs may hold, and how a mistake in them is reported.
+// What the command line and the three inputs may hold, and how a mistake in them is reported.
 import server/scenarios { CommandResult, read_file, write_file }
 import /src/main {
   Input, Inputs, day_table, files_in, run_program, short_table, two_areas, usual, with_inputs,
 }
 import /src/samples { areas_csv, storms_header }
+
+test "a wrong option exits with 2" with scenarios {
+  with_inputs(usual, () => {
+    expect run_program(each("--out other", "--force")).exit_code == 2
+    expect read_file("rain/runs.csv") is none
+  })
+}
 
 test "a missing input exits with 2" with scenarios {
   with_inputs(usual, () => {

@@ -1,9 +1,9 @@
 // The series files and the run list.
 import server/scenarios { CommandResult, read_file }
 import /src/hyetograph
-import /src/main { Inputs, read_depths, run_program, short_table, two_places, usual, with_inputs }
+import /src/main { Inputs, read_depths, run_program, short_table, usual, with_inputs }
 import /src/mass_curve
-import /src/models { gauged }
+import /src/models { gauged, two_places }
 import /src/samples { areas_csv, curve_of }
 import /src/units
 import ./notes { lowered, no_row_note }

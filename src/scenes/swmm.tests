@@ -1,9 +1,10 @@
 // --swmm and --dry-hours.
 import server/scenarios { CommandResult, read_file, write_file }
 import /src/main {
-  Inputs, day_table, files_in, read_depths, run_program, squall_row, still_row, two_areas,
-  two_places, usual, with_inputs,
+  Inputs, day_table, files_in, read_depths, run_program, squall_row, still_row, two_areas, usual,
+  with_inputs,
 }
+import /src/models { two_places }
 import /src/samples { areas_csv, storms_csv }
 import /src/simulation { DryHours }
 import ./wanted { Near, Wanted, wanted_csv }

@@ -1,8 +1,7 @@
 // --uplift.
 import server/scenarios { CommandResult, read_file, write_file }
-import /src/main {
-  Inputs, day_table, files_in, run_program, two_areas, two_places, usual, with_inputs,
-}
+import /src/main { Inputs, day_table, files_in, run_program, two_areas, usual, with_inputs }
+import /src/models { two_places }
 import /src/samples
 import ./wanted { Wanted, Whole, wanted_csv }
 
