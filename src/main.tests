@@ -27,12 +27,14 @@ pub fn Inputs.text(self, input: Input) -> Str {
 
 pub const short_table = "minutes,2,10\n10,10,16\n20,14,22\n30,16,25\n40,17,27\n"
 pub const steep_table = "minutes,2,10\n5,6,10\n10,9,16\n15,11,19\n60,20,32\n"
+pub const two_hour_table = "minutes,2,10\n5,6,10\n15,11,19\n60,20,32\n120,24,39\n"
 pub const day_table = "{steep_table}1440,48,72\n"
 
 pub const two_areas = "West,0,0\nOld Town,3000,0"
 pub const areas_in_degrees = "West,12.4512,55.6761\nEast,12.6203,55.7012"
 
 pub const still_row = "still,15,10,50,5,,,"
+pub const hour_row = "hour,60,10,35,5,,,"
 pub const moving_row = "moving,15,10,50,5,,270,36"
 pub const squall_row = "squall,15,10,50,5,,270,36"
 

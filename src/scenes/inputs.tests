@@ -1,7 +1,8 @@
 // What the command line and the three inputs may hold, and how a mistake in them is reported.
 import server/scenarios { CommandResult, read_file, write_file }
 import /src/main {
-  Input, Inputs, day_table, files_in, run_program, short_table, two_areas, usual, with_inputs,
+  Input, Inputs, day_table, files_in, hour_row, run_program, short_table, two_areas, two_hour_table,
+  usual, with_inputs,
 }
 import /src/samples { areas_csv, storms_header }
 
@@ -22,6 +23,21 @@ test "a missing input exits with 2" with scenarios {
   })
 }
 
+test "a spreadsheet's files are read with their byte-order marks, in any order and case"
+    with scenarios {
+  inputs = Inputs {
+    rainfall: "\u{feff}Minutes,50,2\r\n90,45,40\r\n10,20,10\r\n",
+    areas: "\u{feff}NORTH_M,hectares,Name,East_m\r\n0,4.2, West ,0\r\n,,,\r\n0,7,Old Town,3000\r\n",
+    storms: "Years,name,STEP_MIN,minutes,peak_percent,speed_kmh,from_degrees,output_step_min\r\n10,between,10,30,50,,,\r\n50,corner,30,90,100\r\n",
+  }
+
+  with_inputs(inputs, () => {
+    expect run_program() == CommandResult {
+      stdout: "between: 25.25 mm in 30 min\ncorner: 45.00 mm in 90 min\nWrote 4 series to rain\n",
+    }
+  })
+}
+
 test "a table with less rain in a longer storm is refused, with the cells named" with scenarios {
   with_inputs(Inputs { ..usual, rainfall: short_table.replace("17,27", "17,24") }, () => {
     expect run_program() == CommandResult {
@@ -30,6 +46,34 @@ test "a table with less rain in a longer storm is refused, with the cells named"
     }
 
     expect read_file("rain/runs.csv") is none
+  })
+}
+
+test "a table that falls by just 0.01 mm is refused, even if no storm needs that row"
+    with scenarios {
+  with_inputs(Inputs(two_hour_table.replace("39", "31.99"), two_areas, hour_row), () => {
+    expect run_program() == CommandResult {
+      exit_code: 1,
+      stderr: "designstorm: rainfall.csv: a longer storm brings less rain: cell C5 (120 min, 10-year: 31.99 mm) is below cell C4 (60 min, 10-year: 32.00 mm)\n",
+    }
+  })
+}
+
+test "areas whose names differ only in case are refused" with scenarios {
+  with_inputs(Inputs(two_hour_table, "{two_areas}\nWEST,6000,0", hour_row), () => {
+    expect run_program() == CommandResult {
+      exit_code: 1,
+      stderr: "designstorm: areas.csv: cell A4: cell A2 has the same name\n",
+    }
+  })
+}
+
+test "a storm that's just rarer than the table's last column is refused" with scenarios {
+  with_inputs(Inputs(two_hour_table, two_areas, "{hour_row}\nflood,60,10.01,35,5,,,"), () => {
+    expect run_program() == CommandResult {
+      exit_code: 1,
+      stderr: "designstorm: storms.csv: cell C3: expected a return period within the table's 2 to 10 years, but found \"10.01\"\n",
+    }
   })
 }
 

@@ -23,6 +23,15 @@ test "an earlier run's files are never overwritten" with scenarios {
   })
 }
 
+test "a second run is refused, even though it would write the same files" with scenarios {
+  with_inputs(usual, () => {
+    expect run_program().exit_code == 0
+    before = (names_on_disk(), files_in("rain"))
+    expect run_program() == out_taken("rain", "rain/rain")
+    expect (names_on_disk(), files_in("rain")) == before
+  })
+}
+
 test "an input can't be the output" with scenarios {
   with_inputs(usual, () => {
     expect run_program(out: "areas.csv").exit_code == 3

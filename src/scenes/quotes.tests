@@ -1,7 +1,9 @@
 // Quotes in the inputs, and ditto marks.
 import csv
 import server/scenarios { CommandResult, read_file, write_file }
-import /src/main { Input, Inputs, day_table, files_in, run_program, usual, with_inputs }
+import /src/main {
+  Input, Inputs, day_table, files_in, hour_row, run_program, two_hour_table, usual, with_inputs,
+}
 import /src/samples { storms_csv, storms_header }
 import /src/sheet
 
@@ -31,6 +33,30 @@ test "ditto marks among the areas are refused" with scenarios {
   with_inputs(inputs, () => {
     expect run_program() == ditto_refused("areas.csv", "B3")
     expect files_in("rain").is_empty()
+  })
+}
+
+test "a ditto mark with a space after it is refused" with scenarios {
+  inputs = Inputs {
+    rainfall: two_hour_table,
+    areas: "name,soil,east_m,north_m\nL,clay,0,0\nM,\" ,1000,0\nN,\",9000,0\n",
+    storms: storms_csv(hour_row),
+  }
+
+  with_inputs(inputs, () => { expect run_program() == ditto_refused("areas.csv", "B3") })
+}
+
+test "an opening quote that touches text begins an ordinary cell, which a ditto mark may close"
+    with scenarios {
+  inputs = Inputs {
+    rainfall: two_hour_table,
+    areas: "name,soil,east_m,north_m\nL,clay,0,0\nM,\"clay,1000,0\nN,\",9000,0\n",
+    storms: storms_csv(hour_row),
+  }
+
+  with_inputs(inputs, () => {
+    expect run_program()
+      == CommandResult { stdout: "hour: 32.00 mm in 60 min\nWrote 2 series to rain\n" }
   })
 }
 

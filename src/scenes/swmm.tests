@@ -1,8 +1,8 @@
 // --swmm and --dry-hours.
 import server/scenarios { CommandResult, read_file, write_file }
 import /src/main {
-  Inputs, day_table, files_in, read_depths, run_program, squall_row, still_row, two_areas, usual,
-  with_inputs,
+  Inputs, day_table, files_in, hour_row, read_depths, run_program, squall_row, still_row, two_areas,
+  two_hour_table, usual, with_inputs,
 }
 import /src/models { two_places }
 import /src/samples { areas_csv, storms_csv }
@@ -109,6 +109,14 @@ test "the dry hours are a whole number up to a year's, and need --swmm" with sce
 
     expect run_program("{start} --dry-hours 8760").stdout
       .contains("  swmm: 2027-06-01 08:00 to 2028-05-31 08:20\n")
+  })
+}
+
+test "dry hours without --swmm are told that they need it" with scenarios {
+  with_inputs(Inputs(two_hour_table, two_areas, hour_row), () => {
+    outcome = run_program("--dry-hours 12")
+    expect outcome.exit_code == 2 and outcome.stdout == ""
+    expect outcome.stderr.contains("--dry-hours needs --swmm")
   })
 }
 

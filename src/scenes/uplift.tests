@@ -1,6 +1,8 @@
 // --uplift.
 import server/scenarios { CommandResult, read_file, write_file }
-import /src/main { Inputs, day_table, files_in, run_program, two_areas, usual, with_inputs }
+import /src/main {
+  Inputs, day_table, files_in, hour_row, run_program, two_areas, two_hour_table, usual, with_inputs,
+}
 import /src/models { two_places }
 import /src/samples
 import ./wanted { Wanted, Whole, wanted_csv }
@@ -110,6 +112,19 @@ test "an uplift that leaves a longer storm with less rain is refused" with scena
     }
 
     expect files_in("rain").is_empty()
+  })
+}
+
+test "every column in which the raised rain falls is named" with scenarios {
+  with_inputs(Inputs(two_hour_table, two_areas, hour_row), () => {
+    expect run_program("--uplift 60:50,120:20") == CommandResult {
+      exit_code: 1,
+      stderr: """
+        designstorm: rainfall.csv: after the uplift, a longer storm brings less rain: cell B5 (120 min, 2-year: 28.80 mm) is below cell B4 (60 min, 2-year: 30.00 mm)
+        designstorm: rainfall.csv: after the uplift, a longer storm brings less rain: cell C5 (120 min, 10-year: 46.80 mm) is below cell C4 (60 min, 10-year: 48.00 mm)
+
+        """,
+    }
   })
 }
 
