@@ -40,7 +40,7 @@ pub fn series_chart(plan: Plan, area: Area, delay: Delay, depths: [Depth]) -> Te
   parts.push(drawing.bars(frame, depths, F64(marks * rate_spacing * step) / 60, rain_color))
   parts.push(running_total(frame, depths, F64(marks * total_spacing)))
 
-  var subtitle = "{summary(plan)}, peak {units.intensity(heaviest, step)} mm/h"
+  var subtitle = "{subtitle_start(plan)}, peak {units.intensity(heaviest, step)} mm/h"
   if delay > 0 { subtitle.add(", delayed by {delay_text(delay)}") }
   lead = "{plan.storm.name} at"
   heading = drawing.heading_with_name(lead, area.name)
@@ -79,7 +79,7 @@ pub fn overview_chart(plan: Plan, areas: [Area]) -> Text {
     frame.bottom() + 54,
     title,
     drawing.heading(title),
-    "{summary(plan)}, {motion_text(plan.storm.motion)}",
+    "{subtitle_start(plan)}, {motion_text(plan.storm.motion)}",
     parts,
   )
 }
@@ -104,7 +104,7 @@ fn running_total(frame: Frame, depths: [Depth], full: F64) -> Html {
   line(points, total_color, 2)
 }
 
-fn summary(plan: Plan) -> Text {
+fn subtitle_start(plan: Plan) -> Text {
   depth = "{units.depth_text(plan.depth())} mm in {plan.storm.minutes} min"
   "{units.short_text(plan.storm.years)}-year storm, {depth}, {plan.storm.output_step} min steps"
 }

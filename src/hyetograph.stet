@@ -6,12 +6,12 @@ import ./stretches {
 }
 import ./units { Depth, FineDepth, Minutes, TwoPlaces, hundredth }
 
-// How far through a storm its peak comes.
-pub type Percent = TwoPlaces where 0 <= it <= 100
+// How far through a storm its peak comes, in percent.
+pub type PeakPosition = TwoPlaces where 0 <= it <= 100
 
-const hundred_percent = 10_000  // in a Percent's units
+const hundred_percent = 10_000  // in a PeakPosition's units
 
-pub fn design(curve: Curve, minutes: Minutes, step: Minutes, peak: Percent) -> List<Depth> {
+pub fn design(curve: Curve, minutes: Minutes, step: Minutes, peak: PeakPosition) -> List<Depth> {
   require minutes <= curve.longest(), minutes % step == 0
   spec steps = minutes / step
   spec gains = with_total(blocks(curve, steps, step), curve.depth(minutes) * hundredth)
@@ -102,8 +102,8 @@ pub fn design(curve: Curve, minutes: Minutes, step: Minutes, peak: Percent) -> L
 }
 
 // The step in which the peak falls. If it's on the line between two, that's the earlier one.
-pub fn peak_step(count: Minutes, peak: Percent) -> Size {
-  spec whole = Percent(100).units
+pub fn peak_step(count: Minutes, peak: PeakPosition) -> Size {
+  spec whole = PeakPosition(100).units
   claim result < count
   claim if peak == 0 {
     result == 0

@@ -58,7 +58,7 @@ test "a city's storm has each shorter storm's depth, to within a hundredth" (
   rarity: Rarity,
   step: Step,
   count: Count,
-  peak: Percent,
+  peak: PeakPosition,
 ) {
   curve = curve_of(samples.city_table(), TwoPlaces.units(rarity))
   depths = design(curve, count * step, step, peak)
@@ -74,7 +74,7 @@ test "for any table, the wettest stretch has the heaviest of what each step adds
   rarity: Rarity,
   step: Step,
   count: Count,
-  peak: Percent,
+  peak: PeakPosition,
 ) {
   curve = curve_of(samples.table_of(gains), TwoPlaces.units(rarity))
   added = unrounded_blocks(curve, count, step)
@@ -109,7 +109,7 @@ fn unrounded_blocks(curve: Curve, count: Minutes, step: Minutes) -> List<F64> {
 }
 
 // The storm in unrounded steps. It only uses `arrange` to say which rank goes where.
-fn unrounded_storm(curve: Curve, count: Minutes, step: Minutes, peak: Percent) -> List<F64> {
+fn unrounded_storm(curve: Curve, count: Minutes, step: Minutes, peak: PeakPosition) -> List<F64> {
   added = unrounded_blocks(curve, count, step)
   arrange(List.filled_by(count, at => FineDepth(at)), peak_step(count, peak))
     .map(rank => added[rank])
@@ -135,7 +135,7 @@ test "for any table and step, rounding moves at most 0.02 mm into or out of any 
   rarity: Rarity,
   step: ShortStep,
   length: UpToADay,
-  peak: Percent,
+  peak: PeakPosition,
 ) {
   curve = curve_of(samples.table_of(gains), TwoPlaces.units(rarity))
   count = length / step

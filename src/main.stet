@@ -82,7 +82,13 @@ fn load<T: Owned>(file: cli.File, parse: fn(Str) -> T fails Refusal) -> T {
 }
 
 // The folder appears whole or not at all, so a model can't be run on a mix of old and new rain.
-fn save(folder: cli.File, plans: [Plan], places: [Area], joint: Simulation?, allowance: Uplift?) {
+fn save(
+  folder: cli.File,
+  plans: [Plan],
+  places: [Area],
+  joint: Simulation?,
+  optional_uplift: Uplift?,
+) {
   options = system.TreeOptions {
     max_total_bytes: Size.largest(),
     max_entries: Size.largest(),
@@ -93,8 +99,8 @@ fn save(folder: cli.File, plans: [Plan], places: [Area], joint: Simulation?, all
   file_trees.save_tree_with(folder.path(), options, (edit tree) => {
     add_files(edit tree, plans, places)
     if joint is some(simulation) { add_swmm_files(edit tree, simulation, places) }
-    if allowance is some(bands) {
-      add_file(edit tree, uplift.summary_path, "{bands.summary()}\n")
+    if optional_uplift is some(uplift) {
+      add_file(edit tree, report.uplift_path, "{uplift.summary()}\n")
     }
   }) catch e {
     // There's nothing to report after a signal, and the program ends by it.
@@ -180,13 +186,13 @@ fn run(options: Options) {
 
   if received is some(signal) { Signals.exit_with_signal(signal) }
 
-  if options.uplift is some(bands) { Console.print(bands.summary()) }
+  if options.uplift is some(uplift) { Console.print(uplift.summary()) }
   for at, plan in plans {
     Console.print(
       "{plan.storm.name}: {units.depth_text(plan.depth())} mm in {plan.storm.minutes} min"
     )
 
-    if table.shortest_if_over(plan.storm.step) is some(shortest) {
+    if table.row_that_flattens_peak(plan.storm.step) is some(shortest) {
       Console.print(
         "  note: the table has no row under {shortest} min, so the peak in {plan.storm.step} min steps may be too low"
       )

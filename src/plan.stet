@@ -1,6 +1,6 @@
 // Puts a storm together: its depth from the table, its shape, and its series for each area.
 import ./curve { Curve }
-import ./hyetograph { Percent }
+import ./hyetograph { PeakPosition }
 import ./mass_curve { MassCurve, StepCount }
 import ./names { Name }
 import ./rainfall { Grid, Table }
@@ -8,7 +8,7 @@ import ./travel { Motion, Position }
 import ./units { Delay, Depth, Minutes, TwoPlaces, Years }
 
 // Anything between 0 and 1 was surely meant as a ratio, and would put the peak at the very start.
-pub type Peak = Percent where it == 0 or it >= 1
+pub type Peak = PeakPosition where it == 0 or it >= 1
 
 // A storm as the engineer asks for it. It's built in steps of `step`, and written in steps of
 // `output_step`. With no motion, it falls everywhere at once.

@@ -48,9 +48,9 @@ pub fn Table.new(take grid: Grid) -> Table {
   Table { grid }
 }
 
-// The table's shortest duration, if even that is longer than `step`. The table then can't say how
-// heavy one step's rain gets.
-pub fn Table.shortest_if_over(self, step: Minutes) -> Minutes? {
+// Rain is taken as steady within the table's shortest row, so a storm that's built in shorter steps
+// may peak too low. Returns that row's duration, or none if `step` is at least as long.
+pub fn Table.row_that_flattens_peak(self, step: Minutes) -> Minutes? {
   claim (result is none) == any row in @grid.rows { row.minutes <= step }
   claim if result is some(shortest) {
     (any row in @grid.rows { row.minutes == shortest })

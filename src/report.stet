@@ -5,6 +5,7 @@ import ./plan { Plan }
 import ./units { Depth, Minutes }
 
 pub const run_list_path = "runs.csv"
+pub const uplift_path = "uplift.txt"
 
 pub fn series_path(plan: Plan, area: Area) -> Text { "series/{plan.storm.name}/{area.name}.csv" }
 

@@ -103,14 +103,14 @@ fn common_step(plans: [Plan]) -> Minutes {
 }
 
 // One of the storms by itself, from the same start and in its own output step.
-pub fn Simulation.alone(self, storm: Size) -> Simulation {
-  require storm < @plans.size
+pub fn Simulation.alone(self, storm_index: Size) -> Simulation {
+  require storm_index < @plans.size
   claim never panics
-  claim result.plans.size == 1 and identical(result.plans[0], @plans[storm])
+  claim result.plans.size == 1 and identical(result.plans[0], @plans[storm_index])
   claim result.runs[0].begin == @runs[0].begin and result.dry_hours == @dry_hours
-  claim result.step == @plans[storm].storm.output_step
+  claim result.step == @plans[storm_index].storm.output_step
 
-  Simulation(@plans[storm..storm + 1], @runs[0].begin, @dry_hours) catch _ {
+  Simulation(@plans[storm_index..storm_index + 1], @runs[0].begin, @dry_hours) catch _ {
     panic("a storm alone ends no later than it does among the others")
   }
 }
@@ -131,19 +131,19 @@ spec fn rain_before(readings: [Reading], time: Int) -> Int {
 }
 
 // What one area's gage records during one storm, leaving out the dry steps.
-pub fn Simulation.readings(self, storm: Size, area: Size) -> List<Reading> {
-  require storm < @plans.size and area < @plans[storm].delays.size
-  spec plan = @plans[storm]
-  spec begin = @runs[storm].begin
+pub fn Simulation.readings(self, storm_index: Size, area_index: Size) -> List<Reading> {
+  require storm_index < @plans.size and area_index < @plans[storm_index].delays.size
+  spec plan = @plans[storm_index]
+  spec begin = @runs[storm_index].begin
   claim never panics
 
   // The storm is cut as if the simulation's step were its own.
-  claim every done in 0..=plan.series_in(area, @step).size {
-    rain_before(result, begin + done * @step) == plan.series_in(area, @step)[..done].sum()
+  claim every done in 0..=plan.series_in(area_index, @step).size {
+    rain_before(result, begin + done * @step) == plan.series_in(area_index, @step)[..done].sum()
   }
 
   // Over each step of the area's series, they add up to that step's depth, and there's no more.
-  claim every at, depth in plan.series(area) {
+  claim every at, depth in plan.series(area_index) {
     from = begin + at * plan.storm.output_step
     rain_before(result, from + plan.storm.output_step) - rain_before(result, from) == depth
   }
@@ -159,22 +159,23 @@ pub fn Simulation.readings(self, storm: Size, area: Size) -> List<Reading> {
   claim every reading in result {
     drained = reading.time + @step + @dry_hours * 60
     drained <= @whole_run().end
-      and every later in storm + 1..@runs.size { drained <= @runs[later].begin }
+      and every later in storm_index + 1..@runs.size { drained <= @runs[later].begin }
   }
 
-  depths = @plans[storm].series_in(area, @step)
-  readings = wet_steps(depths, @runs[storm].begin, @step)
+  depths = @plans[storm_index].series_in(area_index, @step)
+  readings = wet_steps(depths, @runs[storm_index].begin, @step)
 
   // Each of the series' steps ends where one of the simulation's does, with the same total so far.
   spec parts = plan.storm.output_step / @step
   prove plan.storm.output_step == parts * @step
   prove depths.size * @step <= plan.step_count * plan.storm.output_step
   prove every done in 0..=plan.step_count {
-    rain_before(readings, begin + done * plan.storm.output_step) == plan.series(area)[..done].sum()
+    rain_before(readings, begin + done * plan.storm.output_step)
+      == plan.series(area_index)[..done].sum()
   } by {
     plan.rain.cuts_agree(
-      plan.delays[area],
-      plan.series(area),
+      plan.delays[area_index],
+      plan.series(area_index),
       plan.storm.output_step,
       depths,
       @step,

@@ -45,7 +45,7 @@ fn read_storm(row: Row, columns: Columns, edit used: Names) -> Storm {
   name = used.add(row.cell(columns.name))
   minutes = row.cell(columns.minutes).minutes()
   years = row.cell(columns.years).years()
-  peak = percent(row.cell(columns.peak))
+  peak = read_peak(row.cell(columns.peak))
   step = row.cell(columns.step).minutes()
   output_cell = row.cell(columns.output_step)
   output_step = if output_cell.text.is_empty() { step } else { output_cell.minutes() }
@@ -58,7 +58,7 @@ fn read_motion(from: Cell, speed: Cell) -> Motion? {
   Motion { from: bearing(from), speed: kilometers_per_hour(speed) }
 }
 
-fn percent(cell: Cell) -> Peak {
+fn read_peak(cell: Cell) -> Peak {
   if TwoPlaces.read(cell.text) is some(number) and Peak.of(number) is some(peak) { return peak }
 
   // This reads a float, since a ratio often has three decimals, as 0.375 does.

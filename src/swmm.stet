@@ -37,10 +37,10 @@ pub fn input_text(simulation: Simulation, name: Str, places: [Area]) -> Text {
 
 // Passes a rain file to `add` in pieces, since the joint one has the rain of every series.
 pub fn write_rain<E>(simulation: Simulation, places: [Area], add: fn([u8]) fails E) {
-  for at, area in places {
+  for area_index, area in places {
     gage = areas.gage_name(area.name)
-    for storm in 0..simulation.plans.size {
-      for reading in simulation.readings(storm, at) { add(rain_line(gage, reading)) }
+    for storm_index in 0..simulation.plans.size {
+      for reading in simulation.readings(storm_index, area_index) { add(rain_line(gage, reading)) }
     }
   }
 }

@@ -4,8 +4,8 @@ import ./sheet { Cell, Refusal, Sheet }
 import ./units { Minutes, TwoPlaces, Years }
 import ./uplift { Blocked, Obstacle, Uplift }
 
-// With an allowance, it returns the raised table.
-pub fn parse(text: Str, allowance: Uplift? = none) -> Table {
+// With an uplift, it returns the raised table.
+pub fn parse(text: Str, optional_uplift: Uplift? = none) -> Table {
   source = Sheet.parse(text)
   column_of = find_columns(source.header)
   years = column_of.keys().sorted()
@@ -29,8 +29,8 @@ pub fn parse(text: Str, allowance: Uplift? = none) -> Table {
     }
   }
 
-  scenario = allowance else return published
-  scenario.apply(published) catch e {
+  uplift = optional_uplift else return published
+  uplift.apply(published) catch e {
     problems = match e {
       Blocked(blocked) => blocked.obstacles.map(each => explain_obstacle(each, row_of, column_of))
       Inverted(inverted) => inverted.inversions.map(

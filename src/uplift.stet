@@ -1,15 +1,14 @@
-// A climate allowance, which adds a percentage to each row of the rainfall table.
+// An uplift for a wetter climate, which adds a percentage to each row of the rainfall table.
 import ./plan { Plan, Storm }
 import ./rainfall { Cell, Grid, Inverted, Row, Table, Total }
 import ./travel { Position }
 import ./units { Minutes }
 
-pub const summary_path = "uplift.txt"
-
-pub type Percent = Int where 0 <= it <= 200
+// How much is added to a depth, in percent.
+pub type Increase = Int where 0 <= it <= 200
 
 // It covers the durations up to and including `longest` that no earlier band does.
-pub data Band { longest: Minutes, percent: Percent }
+pub data Band { longest: Minutes, percent: Increase }
 
 pub data Uplift { bands: List<Band> }
   where bands.size > 0, every i in 1..bands.size { bands[i - 1].longest < bands[i].longest }
@@ -39,17 +38,17 @@ fn read_band(pair: Str) -> Band? {
   (minutes, some(percent)) = pair.cut(':') else return none
   Band {
     longest: try Minutes.of(try minutes.parse_digits(10)),
-    percent: try Percent.of(try percent.parse_digits(10)),
+    percent: try Increase.of(try percent.parse_digits(10)),
   }
 }
 
-// The line that tells one scenario from another.
+// The line that says which uplift a run used.
 pub fn Uplift.summary(self) -> Text {
   "Uplift: {@bands.map(band => "{band.percent}% up to {band.longest} min").join(", ")}"
 }
 
 // Why a row or a cell of the table can't be raised. A cell has its published depth.
-pub type Obstacle = beyond_bands(Minutes) | too_deep(Cell, Percent)
+pub type Obstacle = beyond_bands(Minutes) | too_deep(Cell, Increase)
 
 pub data Blocked { obstacles: List<Obstacle> }
 
@@ -150,7 +149,7 @@ fn Uplift.raise_grid(self, grid: Grid) -> Grid {
 }
 
 // Returns none for a duration that's longer than the last band.
-fn Uplift.percent(self, minutes: Minutes) -> Percent? {
+fn Uplift.percent(self, minutes: Minutes) -> Increase? {
   claim (result is none) == (minutes > @bands[@bands.size - 1].longest)
   claim every at, band in @bands {
     if @covers(at, minutes) { result == band.percent }
@@ -164,16 +163,16 @@ fn Uplift.percent(self, minutes: Minutes) -> Percent? {
 }
 
 // Returns none if that's more than a table may hold.
-fn raise(total: Total, percent: Percent) -> Total? {
+fn raise(total: Total, percent: Increase) -> Total? {
   claim (result is none) == is_too_deep(total, percent)
   claim if result is some(raised) { is_raised(total, percent, raised) }
 
   Total.of((total * (100 + percent) + 50) / 100)
 }
 
-// An allowance never leaves a drain to be sized for less rain than was published.
-pub proof fn never_lowers(allowance: Uplift, table: Table) {
-  claim if allowance.apply(table) returns raised {
+// An uplift never leaves a drain to be sized for less rain than was published.
+pub proof fn never_lowers(uplift: Uplift, table: Table) {
+  claim if uplift.apply(table) returns raised {
     every at, row in table.grid.rows {
       every column, total in row.totals { total <= raised.grid.rows[at].totals[column] }
     }
@@ -181,36 +180,35 @@ pub proof fn never_lowers(allowance: Uplift, table: Table) {
 }
 
 // With 0% in every band, a table that they cover is accepted, and comes out as it went in.
-pub proof fn zero_changes_nothing(allowance: Uplift, table: Table) {
-  require every band in allowance.bands { band.percent == 0 }
+pub proof fn zero_changes_nothing(uplift: Uplift, table: Table) {
+  require every band in uplift.bands { band.percent == 0 }
   require every row in table.grid.rows {
-    row.minutes <= allowance.bands[allowance.bands.size - 1].longest
+    row.minutes <= uplift.bands[uplift.bands.size - 1].longest
   }
 
-  claim allowance.apply(table) returns raised and raised.grid == table.grid
+  claim uplift.apply(table) returns raised and raised.grid == table.grid
 
   // Each row has a band, and 0% can't raise a depth too far.
-  prove every row in table.grid.rows { allowance.can_raise(row) } by {
-    prove allowance.percent(row.minutes) is not none
+  prove every row in table.grid.rows { uplift.can_raise(row) } by {
+    prove uplift.percent(row.minutes) is not none
   }
 }
 
 // A storm that's in the table gets exactly its cell's raised depth.
 pub proof fn storm_gets_its_raised_cell(
-  allowance: Uplift,
+  uplift: Uplift,
   table: Table,
   storm: Storm,
   positions: [Position],
 ) {
   require not positions.is_empty()
-  claim if allowance.apply(table) returns raised
-      and Plan(storm, raised, positions) returns planned {
+  claim if uplift.apply(table) returns raised and Plan(storm, raised, positions) returns planned {
     every row in table.grid.rows {
       every column, period in table.grid.years {
-        every at, band in allowance.bands {
+        every at, band in uplift.bands {
           if row.minutes == storm.minutes
               and period == storm.years
-              and allowance.covers(at, row.minutes) {
+              and uplift.covers(at, row.minutes) {
             is_raised(row.totals[column], band.percent, planned.depth())
           }
         }

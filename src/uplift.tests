@@ -41,8 +41,8 @@ expect uplift_of("1440:25").summary() == "Uplift: 25% up to 1440 min"
 expect uplift_of("060:040,1440:0").summary() == "Uplift: 40% up to 60 min, 0% up to 1440 min"
 expect "{uplift_of("60:40,1440:20")}" == "60:40,1440:20"
 
-fn raised(bands: Str, csv: Str) -> List<List<Total>> {
-  uplift_of(bands).apply(table_file.parse(csv)).grid.rows.map(row => row.totals)
+fn raised(uplift: Str, csv: Str) -> List<List<Total>> {
+  uplift_of(uplift).apply(table_file.parse(csv)).grid.rows.map(row => row.totals)
 }
 
 test "a band covers its last minute, and needn't end at a row" {

@@ -87,7 +87,7 @@ test "each storm's series in each area, the run list and the summary are the sam
     Wanted { count, step, output_step, peak, years, is_northbound } = storm
     minutes = count * step
     curve = curve_of(samples.city_table(), units.Years(years))
-    shape = hyetograph.design(curve, minutes, step, hyetograph.Percent(peak))
+    shape = hyetograph.design(curve, minutes, step, hyetograph.PeakPosition(peak))
     along = places.map(((east, north)) => if is_northbound { north } else { east })
     (first, last) = (along.min() else never, along.max() else never)
     var peaks = List<Int>()

@@ -130,8 +130,8 @@ test "every column in which the raised rain falls is named" with scenarios {
 
 test "a wrong uplift exits with 2" with scenarios {
   with_inputs(Inputs(day_table, two_areas, "squall,15,10,50,5,,,"), () => {
-    bands = each("1440:20,60:40", "1440:201", "-5:10", "", "1440:20 --uplift 1440:30")
-    outcome = run_program("--uplift {bands}")
+    uplift = each("1440:20,60:40", "1440:201", "-5:10", "", "1440:20 --uplift 1440:30")
+    outcome = run_program("--uplift {uplift}")
     expect outcome.exit_code == 2 and outcome.stdout == "" and outcome.stderr.contains("--uplift")
     expect files_in("rain").is_empty()
   })
