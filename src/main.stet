@@ -169,7 +169,11 @@ fn joint_simulation(options: Options, plans: [Plan]) -> Simulation? {
 }
 
 fn run(options: Options) {
-  table = load(options.rainfall, text => table_file.parse(text, options.uplift))
+  table = load(options.rainfall, text => match options.uplift {
+    some(uplift) => table_file.parse_raised(text, uplift)
+    none => table_file.parse(text)
+  })
+
   places = load(options.areas, text => areas.parse(text, needs_gages: options.swmm is not none))
   plans = load(options.storms, text => storms.parse(text, table, places))
   if plans.any(plan => plan.storm.motion is not none) and areas.look_like_degrees(places) {

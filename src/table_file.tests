@@ -94,27 +94,27 @@ test "a table that's in order is read cell for cell, however the file is shuffle
 
 test "what an uplift can't raise is named by where it is in the file" {
   text = "minutes,10,2\n90,90000,50\n\n60,90000,40\n5,9,4\n"
-  expect problems(() => parse(text, uplift_of("89:20"))) == [
+  expect problems(() => parse_raised(text, uplift_of("89:20"))) == [
     "an uplift of 20% raises cell B4 (60 min, 10-year: 90000.00 mm) above 100000 mm",
     "cell A2: 90 minutes is longer than the uplift's last band",
   ]
 }
 
 test "a row beyond the last band is refused even if nothing is added" {
-  expect problems(() => parse("minutes,2\n5,4\n60,12\n", uplift_of("59:0")))
+  expect problems(() => parse_raised("minutes,2\n5,4\n60,12\n", uplift_of("59:0")))
     == ["cell A3: 60 minutes is longer than the uplift's last band"]
 }
 
 test "an uplift that leaves a longer storm with less rain is refused, with the raised depths" {
   text = "minutes,10,2\n120,33,24\n60,30,20\n"
-  expect problems(() => parse(text, uplift_of("60:40,1440:20"))) == [
+  expect problems(() => parse_raised(text, uplift_of("60:40,1440:20"))) == [
     "after the uplift, a longer storm brings less rain: cell B2 (120 min, 10-year: 39.60 mm) is below cell B3 (60 min, 10-year: 42.00 mm)",
   ]
 }
 
 test "a table that's out of order is refused as it's published, even if an uplift would hide that" {
   uplift = uplift_of(each("60:0,120:50", "60:0"))
-  expect problems(() => parse("minutes,2\n60,30\n120,29\n", uplift)) == [
+  expect problems(() => parse_raised("minutes,2\n60,30\n120,29\n", uplift)) == [
     "a longer storm brings less rain: cell B3 (120 min, 2-year: 29.00 mm) is below cell B2 (60 min, 2-year: 30.00 mm)",
   ]
 }
