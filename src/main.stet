@@ -12,9 +12,10 @@ import ./report { RunList }
 import ./sheet { Refusal }
 import ./simulation { DryHours, Simulation }
 import ./storms
+import ./study { Study }
+import ./summary
 import ./swmm
 import ./table_file
-import ./units
 import ./uplift { Uplift }
 
 // All that's written goes into one new folder, by a save that may not replace what's there.
@@ -75,20 +76,30 @@ fn load<T: Owned>(file: cli.File, parse: fn(Str) -> T fails Refusal) -> T {
     fail Failure { outcome: :unreadable, messages: [e.unquoted()] }
   }
 
-  parse(text) catch refusal {
-    messages = refusal.problems.map(problem => "{file.text()}: {problem}")
-    fail Failure { outcome: :refused, messages }
-  }
+  parse(text) catch refusal { fail refused(file, refusal) }
+}
+
+fn refused(file: cli.File, refusal: Refusal) -> Failure {
+  messages = refusal.problems.map(problem => "{file.text()}: {problem}")
+  Failure { outcome: :refused, messages }
+}
+
+// The first file with a mistake stops the run.
+fn load_study(options: Options) -> Study {
+  table = load(options.rainfall, text => match options.uplift {
+    some(uplift) => table_file.parse_raised(text, uplift)
+    none => table_file.parse(text)
+  })
+
+  places = load(options.areas, text => areas.parse(text, needs_gages: options.swmm is not none))
+  plans = load(options.storms, text => storms.parse(text, table, places))
+  study = Study { uplift: options.uplift, table, places, plans }
+  study.check_positions() catch refusal { fail refused(options.areas, refusal) }
+  study
 }
 
 // The folder appears whole or not at all, so a model can't be run on a mix of old and new rain.
-fn save(
-  folder: cli.File,
-  plans: [Plan],
-  places: [Area],
-  joint: Simulation?,
-  optional_uplift: Uplift?,
-) {
+fn save(folder: cli.File, study: Study, joint: Simulation?) {
   options = system.TreeOptions {
     max_total_bytes: Size.largest(),
     max_entries: Size.largest(),
@@ -97,9 +108,9 @@ fn save(
   }
 
   file_trees.save_tree_with(folder.path(), options, (edit tree) => {
-    add_files(edit tree, plans, places)
-    if joint is some(simulation) { add_swmm_files(edit tree, simulation, places) }
-    if optional_uplift is some(uplift) {
+    add_files(edit tree, study.plans, study.places)
+    if joint is some(simulation) { add_swmm_files(edit tree, simulation, study.places) }
+    if study.uplift is some(uplift) {
       add_file(edit tree, report.uplift_path, "{uplift.summary()}\n")
     }
   }) catch e {
@@ -169,55 +180,16 @@ fn joint_simulation(options: Options, plans: [Plan]) -> Simulation? {
 }
 
 fn run(options: Options) {
-  table = load(options.rainfall, text => match options.uplift {
-    some(uplift) => table_file.parse_raised(text, uplift)
-    none => table_file.parse(text)
-  })
-
-  places = load(options.areas, text => areas.parse(text, needs_gages: options.swmm is not none))
-  plans = load(options.storms, text => storms.parse(text, table, places))
-  if plans.any(plan => plan.storm.motion is not none) and areas.look_like_degrees(places) {
-    message = "{options.areas.text()}: the positions look like longitude and latitude, since east_m and north_m each span less than {areas.min_span}. They have to be meters for a storm that moves"
-    fail Failure { outcome: :refused, messages: [message] }
-  }
-
-  joint = joint_simulation(options, plans)
+  study = load_study(options)
+  joint = joint_simulation(options, study.plans)
 
   // A signal cancels the save, which then has a minute to remove what it has written.
-  (_, received) = sockets.until_signal([:int, :term, :hup], 1m, () => {
-    save(options.out, plans, places, joint, options.uplift)
-  })
+  (_, received) =
+    sockets.until_signal([:int, :term, :hup], 1m, () => { save(options.out, study, joint) })
 
   if received is some(signal) { Signals.exit_with_signal(signal) }
 
-  if options.uplift is some(uplift) { Console.print(uplift.summary()) }
-  for at, plan in plans {
-    Console.print(
-      "{plan.storm.name}: {units.depth_text(plan.depth())} mm in {plan.storm.minutes} min"
-    )
-
-    if table.row_that_flattens_peak(plan.storm.step) is some(shortest) {
-      Console.print(
-        "  note: the table has no row under {shortest} min, so the peak in {plan.storm.step} min steps may be too low"
-      )
-    }
-
-    if plan.lowered_peak() is some(peak) {
-      Console.print(
-        "  note: the output step lowers the peak from {peak.built} to {peak.lowest} mm/h at {places[peak.area].name}"
-      )
-    }
-
-    if joint is some(simulation) {
-      times = simulation.runs[at]
-      Console.print("  swmm: {calendar.text(times.begin)} to {calendar.text(times.end)}")
-    }
-  }
-
-  Console.print("Wrote {plans.size * places.size} series to {options.out.text()}")
-  if joint is some(simulation) {
-    Console.print("SWMM step for all storms: {simulation.step} min")
-  }
+  for line in summary.lines(study, joint, options.out.text()) { Console.print(line) }
 }
 
 fn main() -> u8 {

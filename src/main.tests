@@ -2,6 +2,7 @@
 // each subject, and this has what they share.
 import server/scenarios { CommandResult, read_file, run_command }
 import ./samples { areas_csv, storms_csv }
+import ./units
 
 // The text of the three files that a run is given.
 pub data Inputs { rainfall: Text, areas: Text, storms: Text }
