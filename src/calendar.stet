@@ -36,3 +36,9 @@ pub fn text(moment: Time) -> Text {
   parts = DateTime.of(moment)
   "{parts.date_text()} {parts.clock_text()}"
 }
+
+// As in 2027-06-01T08:00, which is the form that `parse` reads.
+pub fn iso_text(moment: Time) -> Text {
+  parts = DateTime.of(moment)
+  "{parts.date_text()}T{parts.clock_text()}"
+}

@@ -51,5 +51,6 @@ test "a time has only one form" {
 }
 
 test "every time is read back as it's written" (moment: Time) {
-  expect parse(text(moment).replace(" ", "T")) == moment
+  expect parse(iso_text(moment)) == moment
+  expect text(moment) == iso_text(moment).replace("T", " ")
 }

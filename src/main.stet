@@ -1,5 +1,6 @@
 // The command line and the files. No other module reaches the outside world.
 import cli
+import error
 import file_trees { TreeWriter }
 import io
 import sockets
@@ -51,10 +52,12 @@ Options is cli.Cli {
 
 const default_dry_hours = 24
 
+// A Time is only a number, which the command line would read as one. This gives it the form of a
+// date.
 data Start { time: calendar.Time }
 
 Start is Shown {
-  fn text(self) -> Text { calendar.text(@time).replace(" ", "T") }
+  fn text(self) -> Text { calendar.iso_text(@time) }
 }
 
 Start is FromText {
@@ -98,6 +101,21 @@ fn load_study(options: Options) -> Study {
   study
 }
 
+// Returns none unless SWMM's files are wanted.
+fn joint_simulation(options: Options, plans: [Plan]) -> Simulation? {
+  start = try options.swmm
+  Simulation(plans, start.time, options.dry_hours else default_dry_hours) catch _ {
+    message = "the SWMM simulation of all the storms would end after the year 9999"
+    fail Failure { outcome: :refused, messages: [message] }
+  }
+}
+
+// A signal cancels the save, which then has a minute to remove what it has written.
+fn save_or_end_by_signal(folder: cli.File, study: Study, joint: Simulation?) {
+  (_, received) = sockets.until_signal([:int, :term, :hup], 1m, () => save(folder, study, joint))
+  if received is some(signal) { Signals.exit_with_signal(signal) }
+}
+
 // The folder appears whole or not at all, so a model can't be run on a mix of old and new rain.
 fn save(folder: cli.File, study: Study, joint: Simulation?) {
   options = system.TreeOptions {
@@ -107,23 +125,20 @@ fn save(folder: cli.File, study: Study, joint: Simulation?) {
     allow_empty_target: true,
   }
 
-  file_trees.save_tree_with(folder.path(), options, (edit tree) => {
-    add_files(edit tree, study.plans, study.places)
-    if joint is some(simulation) { add_swmm_files(edit tree, simulation, study.places) }
-    if study.uplift is some(uplift) {
-      add_file(edit tree, report.uplift_path, "{uplift.summary()}\n")
-    }
-  }) catch e {
-    // There's nothing to report after a signal, and the program ends by it.
-    if e.code == "canceled" { fail Failure { outcome: :unwritable, messages: [] } }
+  file_trees.save_tree_with(
+    folder.path(),
+    options,
+    (edit tree) => fill(edit tree, study, joint),
+  ) catch e {
+    fail Failure { outcome: :unwritable, messages: explain_failed_save(e, folder.text()) }
+  }
+}
 
-    message = if e.code == "exists" {
-      taken_message(folder.text())
-    } else {
-      "can't write the output: {e.operator_message()}"
-    }
-
-    fail Failure { outcome: :unwritable, messages: [message] }
+fn explain_failed_save(cause: error.Error, out: Str) -> List<Text> {
+  match cause.code {
+    "canceled" => []  // There's nothing to report after a signal, and the program ends by it.
+    "exists" => [taken_message(out)]
+    else => ["can't write the output: {cause.operator_message()}"]
   }
 }
 
@@ -133,7 +148,16 @@ fn taken_message(out: Str) -> Text {
   "{out} already exists. --out has to be new, or an empty folder that you own and not a link. If {out} is a folder, choose a new one inside it, such as {inside}"
 }
 
-fn add_files(edit tree: TreeWriter, plans: [Plan], places: [Area]) {
+fn fill(edit tree: TreeWriter, study: Study, joint: Simulation?) {
+  add_series_files(edit tree, study.plans, study.places)
+  if joint is some(simulation) { add_swmm_files(edit tree, simulation, study.places) }
+  if study.uplift is some(uplift) {
+    add_file(edit tree, report.uplift_path, "{uplift.summary()}\n")
+  }
+}
+
+// Each series comes with its chart and its row of the run list.
+fn add_series_files(edit tree: TreeWriter, plans: [Plan], places: [Area]) {
   var runs = RunList()
   for plan in plans {
     for at, area in places {
@@ -170,25 +194,10 @@ fn add_simulation(edit tree: TreeWriter, simulation: Simulation, name: Str, plac
 
 fn add_file(edit tree: TreeWriter, path: Str, text: Str) { tree.add_file(path, add => add(text)) }
 
-// Returns none unless SWMM's files are wanted.
-fn joint_simulation(options: Options, plans: [Plan]) -> Simulation? {
-  start = try options.swmm
-  Simulation(plans, start.time, options.dry_hours else default_dry_hours) catch _ {
-    message = "the SWMM simulation of all the storms would end after the year 9999"
-    fail Failure { outcome: :refused, messages: [message] }
-  }
-}
-
 fn run(options: Options) {
   study = load_study(options)
   joint = joint_simulation(options, study.plans)
-
-  // A signal cancels the save, which then has a minute to remove what it has written.
-  (_, received) =
-    sockets.until_signal([:int, :term, :hup], 1m, () => { save(options.out, study, joint) })
-
-  if received is some(signal) { Signals.exit_with_signal(signal) }
-
+  save_or_end_by_signal(options.out, study, joint)
   for line in summary.lines(study, joint, options.out.text()) { Console.print(line) }
 }
 
