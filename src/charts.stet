@@ -2,6 +2,7 @@
 import markup
 import ./areas { Area }
 import ./drawing { Frame, label, line }
+import ./heaviest { HeaviestStep }
 import ./plan { Plan }
 import ./travel { Motion }
 import ./units { Delay, Depth, Minutes, TwoPlaces }
@@ -18,11 +19,11 @@ const name_height = 24.0
 pub fn series_chart(plan: Plan, area: Area, delay: Delay, depths: [Depth]) -> Text {
   step = plan.storm.output_step
   frame = Frame { left: 70, top: 96, width: 660, height: 270 }
-  heaviest = depths.max() else panic("a series has at least one step")
+  peak = HeaviestStep.of(depths, step)
 
   // Both axes have the same marks, so that they can share their grid lines.
   marks = 5
-  rate_spacing = drawing.round_number_from((heaviest * 60).ceil_div(step * marks))
+  rate_spacing = drawing.round_number_from((peak.depth * 60).ceil_div(step * marks))
   total_spacing = drawing.round_number_from(plan.depth().ceil_div(marks))
 
   var parts = drawing.time_axis(frame, depths.size * step)
@@ -40,7 +41,7 @@ pub fn series_chart(plan: Plan, area: Area, delay: Delay, depths: [Depth]) -> Te
   parts.push(drawing.bars(frame, depths, F64(marks * rate_spacing * step) / 60, rain_color))
   parts.push(running_total(frame, depths, F64(marks * total_spacing)))
 
-  var subtitle = "{subtitle_start(plan)}, peak {units.intensity(heaviest, step)} mm/h"
+  var subtitle = "{subtitle_start(plan)}, peak {peak.intensity} mm/h"
   if delay > 0 { subtitle.add(", delayed by {delay_text(delay)}") }
   lead = "{plan.storm.name} at"
   heading = drawing.heading_with_name(lead, area.name)
@@ -53,12 +54,13 @@ pub fn overview_chart(plan: Plan, areas: [Area]) -> Text {
 
   shown = spread_by_arrival(plan.delays, max_overview_rows)
   rows = shown.map(area => plan.series(area))
-  heaviest = rows.filter_map(depths => depths.max()).max() else panic("a storm has a series")
   step = plan.storm.output_step
+  peaks = rows.map(depths => HeaviestStep.of(depths, step))
+  peak = peaks.max_by(each => each.depth) else panic("a storm has a series")
   frame = Frame { left: 170, top: 96, width: 600, height: row_height * F64(shown.size) }
 
   var parts = drawing.time_axis(frame, plan.step_count * step)
-  var note = "The tallest bar is {units.intensity(heaviest, step)} mm/h."
+  var note = "The tallest bar is {peak.intensity} mm/h."
   if shown.size < areas.size {
     note.add(" Showing {shown.size} of {areas.size} areas, from first to last.")
   }
@@ -69,7 +71,7 @@ pub fn overview_chart(plan: Plan, areas: [Area]) -> Text {
     top = frame.top + row_height * F64(at) + name_height
     row = Frame { ..frame, top, height: row_height - name_height }
     parts.push(line([(24.0, row.bottom()), (row.right(), row.bottom())], "#9aa5b1"))
-    parts.push(drawing.bars(row, rows[at], F64(heaviest), rain_color))
+    parts.push(drawing.bars(row, rows[at], F64(peak.depth), rain_color))
     parts.push(label(24, row.top - 6, :start, drawing.fitted_name(areas[area].name), "#1b2733"))
     parts.push(label(24, row.top + 10, :start, "+{delay_text(plan.delays[area])}"))
   }

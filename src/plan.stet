@@ -1,5 +1,6 @@
 // Puts a storm together: its depth from the table, its shape, and its series for each area.
 import ./curve { Curve }
+import ./heaviest { HeaviestStep }
 import ./hyetograph { PeakPosition }
 import ./mass_curve { MassCurve, StepCount }
 import ./names { Name }
@@ -170,22 +171,14 @@ fn Plan.built_peak(self) -> TwoPlaces {
 
   depths =
     List.filled_by(@rain.totals.size - 1, at => Depth(@rain.totals[at + 1] - @rain.totals[at]))
-  peak_intensity(depths, @rain.step)
+  HeaviestStep.of(depths, @rain.step).intensity
 }
 
 // The intensity of the heaviest step at one area, as the run list gives it.
 fn Plan.peak_at(self, area: Size) -> TwoPlaces {
   require area < @delays.size
 
-  peak_intensity(@series(area), @storm.output_step)
-}
-
-fn peak_intensity(depths: [Depth], step: Minutes) -> TwoPlaces {
-  require not depths.is_empty()
-  claim every depth in depths { units.intensity(depth, step) <= result }
-  claim any depth in depths { units.intensity(depth, step) == result }
-
-  units.intensity(depths.max() else never, step)
+  HeaviestStep.of(@series(area), @storm.output_step).intensity
 }
 
 // A storm's peak as it's built, and the lowest of its areas' peaks, in millimeters an hour.

@@ -1,6 +1,7 @@
 // The text of the series files and the run list.
 import csv
 import ./areas { Area }
+import ./heaviest { HeaviestStep }
 import ./plan { Plan }
 import ./units { Depth, Minutes }
 
@@ -40,7 +41,7 @@ pub fn RunList.new() -> RunList {
 
 pub fn RunList.add(edit self, plan: Plan, area: Area, delay: units.Delay, depths: [Depth]) {
   step = plan.storm.output_step
-  peak = depths.find_max_by(depth => depth) else panic("a series has at least one step")
+  peak = HeaviestStep.of(depths, step)
   @rows.write_row([
     plan.storm.name,
     area.name,
@@ -50,8 +51,8 @@ pub fn RunList.add(edit self, plan: Plan, area: Area, delay: units.Delay, depths
     "{delay}",
     "{step}",
     "{depths.size}",
-    "{peak * step}",
-    "{units.intensity(depths[peak], step)}",
+    "{peak.index * step}",
+    "{peak.intensity}",
     series_path(plan, area),
     chart_path(plan, area),
   ])
