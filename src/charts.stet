@@ -1,7 +1,7 @@
 // Draws the storms, as SVG.
 import markup
 import ./areas { Area }
-import ./drawing { Frame, label, line }
+import ./drawing { Frame, Heading, label, line }
 import ./heaviest { HeaviestStep }
 import ./plan { Plan }
 import ./travel { Motion }
@@ -43,9 +43,8 @@ pub fn series_chart(plan: Plan, area: Area, delay: Delay, depths: [Depth]) -> Te
 
   var subtitle = "{subtitle_start(plan)}, peak {peak.intensity} mm/h"
   if delay > 0 { subtitle.add(", delayed by {delay_text(delay)}") }
-  lead = "{plan.storm.name} at"
-  heading = drawing.heading_with_name(lead, area.name)
-  drawing.document(420, "{lead} {area.name}", heading, subtitle, parts)
+  heading = Heading { lead: "{plan.storm.name} at", area_name: area.name }
+  drawing.document(420, heading, subtitle, parts)
 }
 
 // The storm as it crosses the areas: a row for each, in order of arrival and all at one scale.
@@ -76,14 +75,9 @@ pub fn overview_chart(plan: Plan, areas: [Area]) -> Text {
     parts.push(label(24, row.top + 10, :start, "+{delay_text(plan.delays[area])}"))
   }
 
-  title = "{plan.storm.name} in every area"
-  drawing.document(
-    frame.bottom() + 54,
-    title,
-    drawing.heading(title),
-    "{subtitle_start(plan)}, {motion_text(plan.storm.motion)}",
-    parts,
-  )
+  heading = Heading { lead: "{plan.storm.name} in every area" }
+  subtitle = "{subtitle_start(plan)}, {motion_text(plan.storm.motion)}"
+  drawing.document(frame.bottom() + 54, heading, subtitle, parts)
 }
 
 // Areas in order of arrival. If there are more than `limit`, they're picked at even intervals.

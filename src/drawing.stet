@@ -34,6 +34,9 @@ fn shortened(text: Str, max_letters: Size) -> Text {
 const max_name_letters = 40
 const max_short_heading_letters = 32
 
+// This cuts a storm's long name. It only fits the picture with letters of ordinary width.
+const max_heading_line_letters = 64
+
 // A long name loses its middle, since areas often differ only at the end.
 pub fn fitted_name(name: Str) -> Text {
   letters = unicode.graphemes(name).list()
@@ -42,31 +45,41 @@ pub fn fitted_name(name: Str) -> Text {
   "{letters.first_items(kept).join("")}…{letters.last_items(kept - 1).join("")}"
 }
 
-pub fn heading(title: Str) -> Html { heading_line(32, 18, title) }
+// What a chart shows. If that's one area, its name follows the lead.
+pub data Heading { lead: Text, area_name: Text? = none }
 
-pub fn heading_with_name(lead: Str, name: Str) -> Html {
-  title = "{lead} {name}"
-  if unicode.grapheme_count(title) <= max_short_heading_letters { return heading(title) }
-  "{heading_line(19, 14, lead)}\n{heading_line(36, 14, fitted_name(name))}"
+fn Heading.title(self) -> Text {
+  name = @area_name else return @lead
+  "{@lead} {name}"
 }
 
-fn heading_line(y: Int, size: Int, text: Str) -> Html {
-  "<text x=\"24\" y=\"{y}\" font-size=\"{size}\" font-weight=\"bold\" fill=\"#1b2733\">{shortened(text, 64)}</text>"
+// A heading is one large line, or two smaller ones if its area's name needs a line to itself.
+table HeadingLine | baseline: Int | font_size: Int {
+  only            | 32            | 18
+  upper           | 19            | 14
+  lower           | 36            | 14
 }
 
-pub fn document(
-  height: F64,
-  title: Str,
-  heading_lines: Html,
-  subtitle: Str,
-  parts: [Html],
-) -> Text {
+fn Heading.lines(self) -> Html {
+  title = @title()
+  if @area_name is some(name) and unicode.grapheme_count(title) > max_short_heading_letters {
+    return "{heading_line(:upper, @lead)}\n{heading_line(:lower, fitted_name(name))}"
+  }
+
+  heading_line(:only, title)
+}
+
+fn heading_line(place: HeadingLine, text: Str) -> Html {
+  "<text x=\"24\" y=\"{place.baseline}\" font-size=\"{place.font_size}\" font-weight=\"bold\" fill=\"#1b2733\">{shortened(text, max_heading_line_letters)}</text>"
+}
+
+pub fn document(height: F64, heading: Heading, subtitle: Str, parts: [Html]) -> Text {
   size = "0 0 {pixels(width)} {pixels(height)}"
   svg: Html = """
     <svg xmlns="http://www.w3.org/2000/svg" width="{pixels(width)}" height="{pixels(height)}" viewBox="{size}" font-family="sans-serif" font-size="12">
-    <title>{title}</title>
+    <title>{heading.title()}</title>
     <rect width="{pixels(width)}" height="{pixels(height)}" fill="#ffffff"/>
-    {heading_lines}
+    {heading.lines()}
     <text x="24" y="54" font-size="13" fill="#52606d">{subtitle}</text>
     {parts}</svg>
 
