@@ -3,7 +3,34 @@ import markup
 import unicode
 import ./units { Depth, Minutes }
 
+// Places and sizes are in pixels, from the picture's top left corner. A text's y is its baseline.
 pub const width = 800.0
+pub const margin = 24.0
+
+const label_font_size = 12
+const subtitle_font_size = 13
+const subtitle_baseline = 54
+
+// The heading and the subtitle are above this.
+pub const frame_top = 96.0
+
+// These are measured down from the bottom of a frame, and the time axis needs all of its height.
+const tick_length = 4.0
+const tick_label_drop = 18.0
+const caption_drop = 38.0
+pub const time_axis_height = 54.0
+
+pub const heading_color = "#1b2733"
+pub const label_color = "#52606d"
+pub const grid_color = "#dde3e9"
+const background_color = "#ffffff"
+
+// Bars are set apart only if their steps are at least this wide.
+const min_width_for_gap = 5.0
+const bar_gap = 0.5
+
+// A time axis has at most this many spaces between its marks.
+const max_time_spaces = 12
 
 // More bars than this would be thinner than a pixel.
 const max_bars = 600
@@ -70,28 +97,28 @@ fn Heading.lines(self) -> Html {
 }
 
 fn heading_line(place: HeadingLine, text: Str) -> Html {
-  "<text x=\"24\" y=\"{place.baseline}\" font-size=\"{place.font_size}\" font-weight=\"bold\" fill=\"#1b2733\">{shortened(text, max_heading_line_letters)}</text>"
+  "<text x=\"{margin}\" y=\"{place.baseline}\" font-size=\"{place.font_size}\" font-weight=\"bold\" fill=\"{heading_color}\">{shortened(text, max_heading_line_letters)}</text>"
 }
 
 pub fn document(height: F64, heading: Heading, subtitle: Str, parts: [Html]) -> Text {
   size = "0 0 {pixels(width)} {pixels(height)}"
   svg: Html = """
-    <svg xmlns="http://www.w3.org/2000/svg" width="{pixels(width)}" height="{pixels(height)}" viewBox="{size}" font-family="sans-serif" font-size="12">
+    <svg xmlns="http://www.w3.org/2000/svg" width="{pixels(width)}" height="{pixels(height)}" viewBox="{size}" font-family="sans-serif" font-size="{label_font_size}">
     <title>{heading.title()}</title>
-    <rect width="{pixels(width)}" height="{pixels(height)}" fill="#ffffff"/>
+    <rect width="{pixels(width)}" height="{pixels(height)}" fill="{background_color}"/>
     {heading.lines()}
-    <text x="24" y="54" font-size="13" fill="#52606d">{subtitle}</text>
+    <text x="{margin}" y="{subtitle_baseline}" font-size="{subtitle_font_size}" fill="{label_color}">{subtitle}</text>
     {parts}</svg>
 
     """
   svg.xml()
 }
 
-pub fn label(x: F64, y: F64, anchor: Anchor, text: Str, color: Str = "#52606d") -> Html {
+pub fn label(x: F64, y: F64, anchor: Anchor, text: Str, color: Str = label_color) -> Html {
   "<text x=\"{pixels(x)}\" y=\"{pixels(y)}\" text-anchor=\"{anchor.name}\" fill=\"{color}\">{text}</text>\n"
 }
 
-pub fn line(points: [(F64, F64)], color: Str = "#dde3e9", thickness: Int = 1) -> Html {
+pub fn line(points: [(F64, F64)], color: Str = grid_color, thickness: Int = 1) -> Html {
   path = points.map(((x, y)) => "{pixels(x)},{pixels(y)}").join(" ")
   "<polyline points=\"{path}\" fill=\"none\" stroke=\"{color}\" stroke-width=\"{thickness}\"/>\n"
 }
@@ -102,7 +129,7 @@ pub fn steps_per_bar(depths: [Depth]) -> Int { max(depths.size.ceil_div(max_bars
 // share a bar, it shows the heaviest, so that a short peak can't vanish.
 pub fn bars(frame: Frame, depths: [Depth], full: F64, color: Str) -> Html {
   step_width = frame.width / F64(depths.size)
-  gap = if step_width >= 5 { 0.5 } else { 0.0 }
+  gap = if step_width >= min_width_for_gap { bar_gap } else { 0.0 }
   var path = "", done = 0
   for group in depths.chunks(steps_per_bar(depths)) {
     left = frame.left + F64(done) * step_width + gap
@@ -127,9 +154,15 @@ table TimeUnit | length: Minutes {
 
 // The unit of a time axis, and how many of it there are from one mark to the next.
 fn time_marks(minutes: Int) -> (TimeUnit, Int) {
-  if [1, 2, 5, 10, 15, 30].first_where(n => minutes <= 12 * n) is some(n) { return (:minutes, n) }
-  if [1, 2, 3, 6, 12].first_where(n => minutes <= 12 * 60 * n) is some(n) { return (:hours, n) }
-  (:days, round_number_from(minutes.ceil_div(12 * 1440)))
+  if [1, 2, 5, 10, 15, 30].first_where(n => minutes <= max_time_spaces * n) is some(n) {
+    return (:minutes, n)
+  }
+
+  if [1, 2, 3, 6, 12].first_where(n => minutes <= max_time_spaces * 60 * n) is some(n) {
+    return (:hours, n)
+  }
+
+  (:days, round_number_from(minutes.ceil_div(max_time_spaces * 1440)))
 }
 
 pub fn time_axis(frame: Frame, minutes: Int) -> List<Html> {
@@ -137,12 +170,12 @@ pub fn time_axis(frame: Frame, minutes: Int) -> List<Html> {
   var parts = List<Html>()
   for mark in 0..=minutes / unit.length by spacing {
     x = frame.x(F64(mark * unit.length) / F64(minutes))
-    parts.push(line([(x, frame.top), (x, frame.bottom() + 4)]))
-    parts.push(label(x, frame.bottom() + 18, :middle, "{mark}"))
+    parts.push(line([(x, frame.top), (x, frame.bottom() + tick_length)]))
+    parts.push(label(x, frame.bottom() + tick_label_drop, :middle, "{mark}"))
   }
 
   caption = "{unit.name} since the storm reached the first area"
-  parts.push(label(frame.x(0.5), frame.bottom() + 38, :middle, caption))
+  parts.push(label(frame.x(0.5), frame.bottom() + caption_drop, :middle, caption))
   parts
 }
 
