@@ -101,11 +101,11 @@ fn heading_line(place: HeadingLine, text: Str) -> Html {
 }
 
 pub fn document(height: F64, heading: Heading, subtitle: Str, parts: [Html]) -> Text {
-  size = "0 0 {pixels(width)} {pixels(height)}"
+  (wide, tall) = (pixels(width), pixels(height))
   svg: Html = """
-    <svg xmlns="http://www.w3.org/2000/svg" width="{pixels(width)}" height="{pixels(height)}" viewBox="{size}" font-family="sans-serif" font-size="{label_font_size}">
+    <svg xmlns="http://www.w3.org/2000/svg" width="{wide}" height="{tall}" viewBox="0 0 {wide} {tall}" font-family="sans-serif" font-size="{label_font_size}">
     <title>{heading.title()}</title>
-    <rect width="{pixels(width)}" height="{pixels(height)}" fill="{background_color}"/>
+    <rect width="{wide}" height="{tall}" fill="{background_color}"/>
     {heading.lines()}
     <text x="{margin}" y="{subtitle_baseline}" font-size="{subtitle_font_size}" fill="{label_color}">{subtitle}</text>
     {parts}</svg>

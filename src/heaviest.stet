@@ -17,8 +17,9 @@ pub fn HeaviestStep.of(depths: [Depth], step: Minutes) -> HeaviestStep {
   claim every depth in depths { units.intensity(depth, step) <= result.intensity }
   claim any depth in depths { units.intensity(depth, step) == result.intensity }
 
-  index = depths.find_max_by(depth => depth) else never
-  HeaviestStep { index, depth: depths[index], intensity: units.intensity(depths[index], step) }
+  most = depths.max() else never
+  index = depths.find(most) else never
+  HeaviestStep { index, depth: most, intensity: units.intensity(most, step) }
 }
 
 expect HeaviestStep.of([100, 700, 0, 700], 5)
