@@ -66,14 +66,10 @@
   that's off center fill in proportion to their lengths, as in a Chicago storm.
 - A built storm's peak step is rounded up. Any other may go up or down, so two steps that would be
   equal may differ by 0.01 mm.
-- A storm's wettest stretch may have more than the table gives for that length. With 5 mm in 5
-  minutes and 12 mm in 10, the heaviest step is 7 mm. Interpolation can do the same: with 10, 30, 40
-  and 70 mm for 5 minutes and 1, 6 and 24 hours, the day's wettest 6 hours get about 43 mm.
 - No areal reduction is made.
 - A storm's front is a straight line, square to its path. Delays are exact to the second.
 
 ### The output
-- The run list gives the first of a series' heaviest steps as its peak.
 - An overview shows at most 20 areas, spread from the first reached to the last. In a chart of more
   than 600 steps, each bar shows the heaviest of several.
 - SWMM's calendar is Gregorian, with no daylight saving, and midnight is 00:00. The joint simulation
@@ -82,8 +78,3 @@
   divide a day, they needn't line up with an earlier storm's.
 - The note about a lowered peak is about the series. The joint simulation's shorter steps may keep
   more of the peak, and never less.
-- The folder above the output has to exist, and the output can't be a link or `.`. An empty output
-  folder is swapped for a new one, which doesn't keep its group or its access list.
-- Ctrl-C, SIGTERM or SIGHUP removes the unfinished files. A kill, a second Ctrl-C or a power cut
-  leaves them in a hidden folder beside the output, until that user's next run with the same `--out`.
-  Anyone else's run is refused as busy.

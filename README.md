@@ -1,14 +1,18 @@
 # designstorm
 
-Builds design storms from a city's rainfall table, and writes a matching rain series for each
-drainage area as the storm moves across, with charts and a run list.
+Stormwater engineers test drains against made-up storms of a stated rarity, which are called design
+storms. This command builds them from a city's rainfall table. It moves each storm across your
+drainage areas, and writes the rain that each area gets, with charts and a list of the model runs.
 
-Build it with `stet build`, and try the made-up city in example/:
+## A first run
+The folder example/ has the inputs for a made-up city. From the top of this project, build the
+program and run it on them:
 
+    stet build
     tmp/main --rainfall example/rainfall.csv --areas example/areas.csv \
       --storms example/storms.csv --out tmp/rain
 
-It prints:
+It prints a summary, with each storm's depth and any notes about its peak:
 
     squall: 32.70 mm in 60 min
       note: the output step lowers the peak from 128.40 to 96.72 mm/h at Airport
@@ -16,23 +20,14 @@ It prints:
     all-day: 106.40 mm in 1440 min
     Wrote 18 series to tmp/rain
 
-It exits with 1 if an input is refused, 2 for a wrong option or a file that can't be read, and 3 if
-the output can't be written. If only that summary can't be printed, the files are complete, and it
-exits with 101, or 141 for a closed pipe.
+The rain for the squall at the airport is now in `tmp/rain/series/squall/Airport.csv`, and its chart
+is `tmp/rain/charts/squall/Airport.svg`. The program never overwrites anything, so choose another
+`--out` for your next run. Read [Limits](#limits) before you size a pipe from your own inputs.
 
 ## What you give it
-Three CSV files in UTF-8, with commas between cells. A mistake is named by its cell, such as C4.
-
-**Write decimals with a point.** A row may leave off its last blank cells, and a decimal comma can
-hide there: the storm `a,60,2,5,30,5` is read as a 2-year storm with its peak at 5%, and not as a
-2.5-year one. If every row has all its cells, blank or not, such a comma is refused.
-
-**Don't use ditto marks.** CSV takes all that's between two lone `"` for one cell, rows and all. So in
-any column of any file, **a quoted cell can't begin with a comma or a line break,** and the first that
-does is refused as a ditto mark, unless the file is refused for its quotes anyway. Spaces after the mark
-don't hide it, if the quote that closes it stands alone on a later line. Other quoted cells may hold
-commas, line breaks and doubled quotes. So a stray quote that touches text, as in `"clay`, still takes
-in every row down to the next quote.
+It reads three CSV files in UTF-8, with commas between cells and a point in each decimal. A row may
+leave off its last blank cells. If a file has a mistake, the program names the cell, such as C4, and
+writes nothing.
 
 **The rainfall table** has total depths in millimeters, with durations down the side and return
 periods in years across the top.
@@ -41,12 +36,17 @@ periods in years across the top.
     5,7.1,10.7,15.6
     60,21.3,32.7,48.7
 
-**The areas** have the columns `name`, `east_m` and `north_m`. Positions are meters on a flat grid,
-such as UTM, and not longitude and latitude. If any storm moves, and `east_m` and `north_m` each span
-less than 5, they're taken for degrees and the run is refused, unless the areas are all at one point.
-Degrees that span 5 or more aren't noticed.
+**The areas** each have a name and a position. Positions are meters on a flat grid, such as UTM, and
+not longitude and latitude.
 
-**The storms** have all of these columns:
+    name,east_m,north_m
+    Harbor,0,0
+    Old Town,1800,900
+
+**The storms** each have a row, and their file needs all of these columns:
+
+    name,minutes,years,peak_percent,step_min,output_step_min,from_degrees,speed_kmh
+    squall,60,10,35,5,,250,20
 
 | Column | Meaning |
 |-|-|
@@ -58,8 +58,7 @@ Degrees that span 5 or more aren't noticed.
 | `from_degrees`, `speed_kmh` | The bearing that it comes **from** (270 is from the west), and its speed. Leave both blank for a storm that falls everywhere at once |
 
 ## What you get
-The output folder has to be new, or an empty one that you own. Someone else's is refused and left
-alone, even if it's empty and you may write to it. Give a new folder inside it, as in `--out team/rain`.
+The output folder has to be new, or an empty one that you own. It gets these files:
 
 | File | Holds |
 |-|-|
@@ -72,11 +71,54 @@ alone, even if it's empty and you may write to it. Give a new folder inside it, 
 
 Feed your model `depth_mm`, which adds up exactly. The intensity is rounded.
 
-Both kinds of chart show an area's name whole if it has up to 40 characters, however long the storm's
-name is. A longer one keeps its first 20 and its last 19.
+The program exits with 1 if an input is refused, 2 for a wrong option or a file that can't be read,
+and 3 if the output can't be written. If only the summary can't be printed, the files are complete,
+and it exits with 101, or 141 for a closed pipe.
+
+## How a storm is made
+1. The table is raised by any uplift. It's interpolated against the logarithm of the return period,
+   and then log-log against duration.
+2. Each step holds what a storm one step longer would add (the alternating block method). The last
+   ones also take up the rounding of the storm's depth.
+3. The heaviest step goes at the peak, and the rest on either side of it in falling order.
+4. The steps are rounded to hundredths, and what's left over from each is carried into the next. So
+   rain that's lighter than 0.01 mm a step comes as 0.01 mm every few steps.
+5. Each area's delay is its distance along the storm's path from the first area, divided by the
+   speed. Minute 0 of every series is when the storm reaches that first area.
+6. The delayed rain is cut into output steps, taking it as steady within each step of the storm.
+
+## The summary's notes
+There are two notes, and each warns that a storm's peak may be too low. Neither changes a file or the
+exit code.
+
+### A step that's shorter than the table's rows
+The table says nothing about bursts that are shorter than its shortest duration, so rain is taken as
+steady within that. The storm `s,120,10,50,5,,,` peaks at 128.40 mm/h with the example's table, but at
+only 32.76 without its rows of under 60 minutes. A pipe that's sized from that is too small. So
+whenever `step_min` is less than the table's shortest duration, this comes directly under the storm's
+line of the summary:
+
+      note: the table has no row under 60 min, so the peak in 5 min steps may be too low
+
+**To get the peak, give the table a row that's no longer than `step_min`.** The output step plays no
+part: a storm that's built in 60-minute steps and written in 5-minute ones is just as flat, and gets
+no note.
+
+### A lowered peak
+A delay that isn't a whole number of output steps splits the peak between two, and an output step
+that's longer than `step_min` averages it with lighter rain. A pipe that's sized from such a file is
+too small. So if some area's `peak_mm_h` is under 95% of the storm's peak as it's built, the summary
+names the lowest, as it does for the squall:
+
+      note: the output step lowers the peak from 128.40 to 96.72 mm/h at Airport
+
+Other areas may be low too, and `runs.csv` has each one's peak. **To keep the peak, make
+`output_step_min` at most half of `step_min`,** as the cloudburst does. That keeps it to within
+0.01 mm a step. If `step_min` is 1, or your model needs the step that it has, size that area's pipes
+from a storm that doesn't move and is written in its own step.
 
 ## Allowing for a wetter climate
-Leave the table as it's published, and give the allowance as an option:
+Leave the table as it's published, and give the uplift as an option:
 
     tmp/main --rainfall example/rainfall.csv --areas example/areas.csv \
       --storms example/storms.csv --out tmp/wetter --uplift 60:40,1440:20
@@ -154,49 +196,55 @@ and the summary ends with it. The example's steps of 5, 2 and 15 minutes give:
 Each storm is cut afresh in that step. Its rain still adds up to each step of its series, but it may
 keep more of its peak, so its results can differ from those of the storm alone.
 
-## How a storm is made
-1. The table is raised by any uplift. It's interpolated against the logarithm of the return period,
-   and then log-log against duration.
-2. Each step holds what a storm one step longer would add (the alternating block method). The last
-   ones also take up the rounding of the storm's depth.
-3. The heaviest step goes at the peak, and the rest on either side of it in falling order.
-4. The steps are rounded to hundredths, and what's left over from each is carried into the next. So
-   rain that's lighter than 0.01 mm a step comes as 0.01 mm every few steps.
-5. Each area's delay is its distance along the storm's path from the first area, divided by the
-   speed. Minute 0 of every series is when the storm reaches that first area.
-6. The delayed rain is cut into output steps, taking it as steady within each step of the storm.
+## Limits
 
-## A step that's shorter than the table's rows
-The table says nothing about bursts that are shorter than its shortest duration, so rain is taken as
-steady within that. The storm `s,120,10,50,5,,,` peaks at 128.40 mm/h with the example's table, but at
-only 32.76 without its rows of under 60 minutes. A pipe that's sized from that is too small. So
-whenever `step_min` is less than the table's shortest duration, this comes directly under the storm's
-line of the summary:
+### Mistakes that the program can miss
+**Positions may be in the wrong unit.** If any storm moves, and `east_m` and `north_m` each span less
+than 5, they're taken for degrees and the run is refused, unless the areas are all at one point.
+Anything that spans more is taken for meters. So positions in kilometers pass as meters, and so do
+degrees when an area is left at 0,0. The storm then crosses in seconds, so look at `delay_s` in
+`runs.csv`.
 
-      note: the table has no row under 60 min, so the peak in 5 min steps may be too low
+**A decimal comma can hide in a short row,** among the storms or the areas. The storm `a,60,2,5,30,5`
+is read as a 2-year storm with its peak at 5%, and not as a 2.5-year one. Under the headings
+`name,east_m,north_m,note`, the area `E,3000,5,900` is 5 m north and not 900. If every row has all
+its cells, blank or not, such a comma is refused.
 
-The note changes no file and no exit code. **To get the peak, give the table a row that's no longer
-than `step_min`.** The output step plays no part: a storm that's built in 60-minute steps and written
-in 5-minute ones is just as flat, and gets no note.
+**A stray quote can take in rows.** CSV takes all that's between two quotes for one cell, which may
+hold commas, line breaks and doubled quotes. So don't use ditto marks. In any column of any file, a
+quoted cell can't begin with a comma or a line break, and the first that does is refused as a ditto
+mark, unless the file is refused for its quotes anyway. Spaces after the mark don't hide it, if the
+quote that closes it stands alone on a later line. But a stray quote that touches text, as in
+`"clay`, begins an ordinary cell, and takes in every row down to the next quote.
 
-## A lowered peak
-A delay that isn't a whole number of output steps splits the peak between two, and an output step
-that's longer than `step_min` averages it with lighter rain. A pipe that's sized from such a file is
-too small. So if some area's `peak_mm_h` is under 95% of the storm's peak as it's built, the summary
-names the lowest, as it does for the squall:
+### The rain and its charts
+**A storm's wettest stretch may have more rain than the table gives for that length.**
+- With 5 mm in 5 minutes and 12 mm in 10, the heaviest step is 7 mm.
+- Interpolation can do the same. With 10, 30, 40 and 70 mm for 5 minutes and 1, 6 and 24 hours, the
+  day's wettest 6 hours get about 43 mm.
+- So can an uplift. With `60:40,1440:20`, the all-day storm's wettest two hours have 75.80 mm, where
+  the raised table has 71.64.
 
-      note: the output step lowers the peak from 128.40 to 96.72 mm/h at Airport
+**A chart shortens long names.** Both kinds show an area's name whole if it has up to 40 characters,
+however long the storm's name is. A longer one keeps its first 20 and its last 19. A line of a
+heading is cut at 64 characters, which can shorten a storm's name.
 
-The note changes no file and no exit code. Other areas may be low too, and `runs.csv` has each one's
-peak. **To keep the peak, make `output_step_min` at most half of `step_min`,** as the cloudburst does.
-That keeps it to within 0.01 mm a step. If `step_min` is 1, or your model needs the step that it has,
-size that area's pipes from a storm that doesn't move and is written in its own step.
+### The output folder
+- The folder above it has to exist, and it can't be a link or `.`.
+- Someone else's folder is refused and left alone, even if it's empty and you may write to it. Give a
+  new folder inside it, as in `--out team/rain`.
+- An empty folder is swapped for a new one, which doesn't keep its group or its access list. So
+  `--out "$PWD"` swaps the folder from under the shell, which shows no files until you enter it again.
+- Ctrl-C, SIGTERM or SIGHUP removes the unfinished files. A kill, a second Ctrl-C or a power cut
+  leaves them beside the output, in the hidden folder `.partial-tree-of-NAME`, until that user's next
+  run with the same `--out`. After another user's killed run, that `--out` is refused as busy until
+  its hidden folder is removed.
 
 ## What's proved, and what's tested
 The proofs about rain start once the inputs have been read, and stop before the series become text.
 With an uplift, what they say of a storm and its table is about the raised table.
 
-**Proved, for every input:**
+**These are proved, for every input:**
 - A table is refused exactly when some longer or rarer storm in it brings less rain. The refusal
   lists every pair of neighboring cells that's out of order, and no others.
 - A storm that's in the table gets that cell's depth, and one beyond the table is refused. Between
@@ -226,6 +274,8 @@ With an uplift, what they say of a storm and its table is about the raised table
 - An area is dry in every step that ends by its delay, or begins after the storm has passed. All of
   a storm's series have the same number of steps, which is the fewest that hold the last area's
   rain.
+- A series' peak is found to be the first of its heaviest steps. Writing it in the run list and the
+  charts is only tested.
 - A lowered peak is found exactly when some area's is under 95% of the built storm's, with both
   rounded as in the run list. It's that of the first area with the lowest. Printing the note, and
   that rounding, are only tested.
@@ -244,34 +294,40 @@ With an uplift, what they say of a storm and its table is about the raised table
 - Files are written only by a single save of a folder, which isn't allowed to replace one that has
   anything in it.
 
-**Checked on every run,** because it rests on floating-point logarithms: a storm between two rows or
-columns gets a depth between theirs. If that check failed, the program would stop and leave no
-output folder.
+**One rule is checked on every run,** because it rests on floating-point logarithms: a storm between
+two rows or columns gets a depth between theirs. If that check failed, the program would stop and
+leave no output folder.
 
-**Only tested:**
-- The interpolated values themselves, against a model and against figures worked out separately, on
-  tables of 9 rows and 6 columns.
-- That those values never fall from one minute to the next. If one did, the storm would get a dry
-  step there and keep its total.
-- That the wettest stretch is at most 0.01 mm short of the interpolated depth for lengths between the
-  table's rows.
-- That it's at most 0.01 mm over, with the example's table and no uplift. **With an uplift or another
-  table, it may be well over.** With `60:40,1440:20`, the all-day storm's wettest two hours have
-  75.80 mm, where the raised table has 71.64. NOTES.md has other examples.
-- That rounding moves at most 0.02 mm in any stretch, compared with a separate model. The proof's
-  0.015 mm is measured from the program's own unrounded storm.
-- Which side of the peak each step goes to, and working out delays from positions.
-- Refusing positions that look like longitude and latitude.
-- Reading the inputs, refusing ditto marks and naming cells, the text of the series and run list, and
-  the charts.
-- That an area's name fits in its charts, with letters up to a third wider than the font's size. The
+**These are only tested:**
+- The interpolated values agree with a model and with figures worked out separately, on tables of 9
+  rows and 6 columns.
+- Those values never fall from one minute to the next. If one did, the storm would get a dry step
+  there and keep its total.
+- For lengths between the table's rows, the wettest stretch is at most 0.01 mm short of the
+  interpolated depth.
+- With the example's table and no uplift, it's at most 0.01 mm over. With an uplift or another table,
+  it may be well over, as [Limits](#limits) shows.
+- Rounding moves at most 0.02 mm in any stretch, compared with a separate model. The proof's 0.015 mm
+  is measured from the program's own unrounded storm.
+- Each step goes to its proper side of the peak, and each delay follows from its area's position.
+- Positions that look like longitude and latitude are refused.
+- The inputs are read correctly, ditto marks are refused, and a mistake is named by the right cell.
+- The series files, the run list and the charts show the rain that was worked out.
+- An area's name fits in its charts, with letters up to a third wider than the font's size. The
   viewer chooses the font.
-- Reading `--uplift`, its line in the summary and `uplift.txt`, and which cells are named as beyond
-  its bands or raised too far.
-- That the command hands the raised table to the storms. Its files are compared with those from a
-  table that's been retyped, and at 0% with those from no uplift.
-- SWMM's options, the gages' names, turning minutes into dates, and that the calendar ends with 9999.
-- The text of SWMM's files, including that each area's readings go under its own gage. They're
-  compared with a model, and haven't been tried in SWMM itself.
-- That the save makes the folder appear whole or not at all, and overwrites nothing.
-- That a run that's stopped by Ctrl-C leaves no unfinished files.
+- `--uplift` is read correctly, and is recorded in the summary and `uplift.txt`. The right cells are
+  named as beyond its bands or raised too far.
+- The command hands the raised table to the storms. Its files are compared with those from a table
+  that's been retyped, and at 0% with those from no uplift.
+- SWMM's options are read correctly, each gage gets its name, minutes become the right dates, and the
+  calendar ends with 9999.
+- SWMM's files have the right text, with each area's readings under its own gage. They're compared
+  with a model, and haven't been tried in SWMM itself.
+- The save makes the folder appear whole or not at all, and overwrites nothing.
+- A run that's stopped by Ctrl-C leaves no unfinished files.
+
+## Changing the program
+NOTES.md has the rules that must always hold. Run `stet prove` for the proofs, and
+`stet test --scripts` for the tests. Each module in src/ has its tests in it or beside it. Those that
+run the whole command are in src/scenes/, with a file for each subject, and the scripts in test/ try
+the built program on a real disk and at its largest inputs.
